@@ -1,0 +1,100 @@
+// Option tables, and the files that they're written in. README.md describes the format.
+import ./glibc { Word }
+
+// Stands for the candidate name in a proposed table, as in --? or --no-?.
+const placeholder = "?"
+
+pub table Argument | word: Str  | has_arg: i32 | colons: Str {
+  absent           | "none"     | 0            | ""
+  required         | "required" | 1            | ":"
+  optional         | "optional" | 2            | "::"
+}
+
+// `meaning` says what the tool does for an option, and is all that ties two tables together.
+// `val` stands for what getopt_long returns. It decides which names are ambiguous.
+pub data Long { name: Word, argument: Argument, meaning: Text, val: Text }
+pub data Short { letter: u8, argument: Argument, meaning: Text }
+
+pub data Table { longs: List<Long> = [], shorts: List<Short> = [], stops_at_operand: Bool = false }
+
+pub type Problem = incomplete | bad_argument(Text) | bad_spelling(Text) | repeated(Text)
+
+pub fn Problem.message(self) -> Text {
+  match self {
+    :incomplete => "expected a meaning, an argument and spellings, as in: verbose none -v --verbose"
+    :bad_argument(word) => "expected none, required or optional, but found {word}"
+    :bad_spelling(word) => "{word} can't be an option"
+    :repeated(spelling) => "{spelling} is in the table already"
+  }
+}
+
+pub data BadLine { number: Int, problem: Problem }
+
+pub fn parse(text: Str) -> Table {
+  var parsed = Table {}
+  for index, line in text.lines() {
+    words = line.words().list()
+    comment = words.find_where(word => word.starts_with("#")) else words.size
+    parsed.add_line(words[..comment]) catch problem { fail BadLine { number: index + 1, problem } }
+  }
+
+  parsed
+}
+
+fn Table.add_line(edit self, words: [Str]) {
+  match words {
+    [] => {}
+    ["stop-at-operand"] => @stops_at_operand = true
+    [meaning, kind, _, ..] => {
+      argument =
+        Argument.all.first_where(each => each.word == kind) else fail Problem.bad_argument(kind)
+      given_val = words[words.size - 1].strip_prefix("val=")
+      spellings = if given_val is none { words[2..] } else { words[2..words.size - 1] }
+      if spellings.is_empty() { fail Problem.incomplete }
+      for spelling in spellings { @add(spelling, argument, meaning, given_val else meaning) }
+    }
+    else => fail Problem.incomplete
+  }
+}
+
+fn Table.add(edit self, spelling: Str, argument: Argument, meaning: Str, val: Str) {
+  if spelling.strip_prefix("--") is some(name) {
+    @add_long(Long { name: long_name(name), argument, meaning, val })
+    return
+  }
+
+  ['-', letter] = spelling.bytes else fail Problem.bad_spelling(spelling)
+
+  // In an optstring, a colon marks an argument, and a semicolon makes -W introduce long options.
+  if letter is not '!'..='~' or letter is ':' | ';' { fail Problem.bad_spelling(spelling) }
+  if @shorts.any(short => short.letter == letter) { fail Problem.repeated(spelling) }
+  @shorts.push(Short { letter, argument, meaning })
+}
+
+fn Table.add_long(edit self, take long: Long) {
+  if @longs.any(other => other.name == long.name) { fail Problem.repeated("--{long.name}") }
+  @longs.push(long)
+}
+
+fn long_name(text: Str) -> Word {
+  is_unusable =
+    text.is_empty() or text.chars.any(c => c == '=' or c.is_space() or c.is_unsafe_to_print())
+  if is_unusable { fail Problem.bad_spelling("--{text}") }
+  text
+}
+
+pub fn Table.has_placeholder(self) -> Bool { @longs.any(long => long.name.contains(placeholder)) }
+
+// Returns the table with `candidate` in place of each placeholder.
+pub fn Table.with_name(self, candidate: Str) -> Table {
+  if candidate.is_empty() or candidate.contains(placeholder) {
+    fail Problem.bad_spelling("--{candidate}")
+  }
+
+  var named = Table { shorts: @shorts, stops_at_operand: @stops_at_operand }
+  for long in @longs {
+    named.add_long(Long { ..long, name: long_name(long.name.replace(placeholder, candidate)) })
+  }
+
+  named
+}
