@@ -1,0 +1,92 @@
+// Decides which commands a new table breaks.
+import ./glibc { Command }
+import ./meanings { Meaning, Outcome }
+import ./options { Table }
+import ./probes { Probe }
+
+pub type Example = collected(Command) | generated(Probe)
+
+pub fn Example.command(self) -> Command {
+  match self {
+    :collected(command) => command
+    :generated(probe) => probe.command()
+  }
+}
+
+pub type Harm = silent | failure
+
+// A command that worked before, and now fails or does something else.
+pub type Break {
+  pub readonly example: Example,
+  pub readonly before: Meaning,
+  pub readonly after: Outcome,
+}
+  claim @after != :works(@before)
+
+pub fn Break.harm(self) -> Harm {
+  if @after is :works(_) { :silent } else { :failure }
+}
+
+// The examples to try, and what each does under the old table.
+pub type Baseline { examples: List<Example>, before: List<Outcome> }
+  claim @before.size == @examples.size
+
+pub fn Baseline.new(old_table: Table, collected: [Command]) -> Baseline {
+  examples = collected.map(command => Example.collected(command))
+    + probes.generate(old_table).map(probe => Example.generated(probe))
+  Baseline { before: outcomes(old_table, examples), examples }
+}
+
+pub fn Baseline.breaks(self, new_table: Table) -> List<Break> {
+  compare(@examples, @before, outcomes(new_table, @examples))
+}
+
+// Returns the collected commands that the old table rejects, each with glibc's reason.
+pub fn Baseline.already_invalid(self) -> List<(Command, Text)> {
+  var invalid = List<(Command, Text)>()
+  for at, example in @examples {
+    if example is :collected(command) and @before[at] is :rejected(reason) {
+      invalid.push((command, reason))
+    }
+  }
+
+  invalid
+}
+
+fn outcomes(known: Table, examples: [Example]) -> List<Outcome> {
+  meanings.outcomes(known, examples.map(example => example.command()))
+}
+
+spec fn shows(found: Break, example: Example, before: Outcome, after: Outcome) -> Bool {
+  found.example == example and before == :works(found.before) and found.after == after
+}
+
+fn compare(examples: [Example], before: [Outcome], after: [Outcome]) -> List<Break> {
+  require before.size == examples.size and after.size == examples.size
+
+  // Each break is one of the examples, with the outcomes that it really had.
+  claim every found in result {
+    any at in 0..examples.size { shows(found, examples[at], before[at], after[at]) }
+  }
+
+  // No break is missed.
+  claim every at in 0..examples.size {
+    if before[at] is :works(_) and after[at] != before[at] {
+      any found in result { shows(found, examples[at], before[at], after[at]) }
+    }
+  }
+
+  // A name isn't blamed for what was already invalid, whatever becomes of it.
+  claim if every at in 0..examples.size { before[at] is :rejected(_) or after[at] == before[at] } {
+    result.is_empty()
+  }
+
+  var found = List<Break>()
+  for at, example in examples {
+    if before[at] is :works(meaning) and after[at] != before[at] {
+      found.push(Break { example, before: meaning, after: after[at] })
+    }
+  }
+
+  found
+}

@@ -1,0 +1,92 @@
+import ./glibc { Word }
+
+fn command_of(line: Str) -> Command { line.words().map(word => Word(word)) }
+
+// Returns the harm that a change of table does to one collected command.
+fn harm_to(line: Str, old_text: Str, new_text: Str) -> Harm? {
+  baseline = Baseline(options.parse(old_text), [command_of(line)])
+  baseline.breaks(options.parse(new_text))
+    .first_where(found => found.example is :collected(_))
+    ?.harm()
+}
+
+const verbose = "verbose none -v --verbose\n"
+
+test "adding --version makes --ver fail" {
+  new_text = verbose + "version none --version"
+  expect harm_to(each("--v", "--ver", "a --ve"), verbose, new_text) == :failure
+  expect harm_to(each("--verb", "-v", "-- --ver"), verbose, new_text) is none
+}
+
+test "a name that was an abbreviation takes it over silently" {
+  expect harm_to("--ver", verbose, verbose + "version none --ver") == :silent
+}
+
+test "a name that shares a val takes abbreviations silently, if it's listed first" {
+  old_text = "verbose none --verbose val=0\n"
+  added = "version none --version val=0\n"
+  expect harm_to("--ver", old_text, added + old_text) == :silent
+  expect harm_to("--ver", old_text, old_text + added) is none
+}
+
+test "moving an option to another index, or giving it an alias, breaks nothing" {
+  new_text = each("all none --all\n" + verbose, "verbose none --verbosity --verbose -v")
+  expect Baseline(options.parse(verbose), []).breaks(options.parse(new_text)).is_empty()
+}
+
+test "a value that becomes an operand is a silent change" {
+  expect harm_to("--out a", "out required --out", "out optional --out") == :silent
+}
+
+test "an invalid command doesn't count, whether it starts to work or fails in a new way" {
+  line = each("--version", "--ver --bogus", "--ver=1", "--vers=1")
+  expect harm_to(line, verbose, verbose + "version none --version") is none
+}
+
+test "invalid collected commands are listed" {
+  expect Baseline(options.parse(verbose), [["-v"], ["-x"]]).already_invalid()
+    == [(["-x"], "invalid option -- 'x'")]
+}
+
+// In a world this small, names often abbreviate each other.
+table Spelling | text: Str {
+  letter_a     | "-a"
+  letter_b     | "-b"
+  a            | "--a"
+  ab           | "--ab"
+  abc          | "--abc"
+  abd          | "--abd"
+}
+
+data Row { spelling: Spelling, argument: options.Argument, meaning: Bool, shares_val: Bool }
+
+fn table_of(rows: [Row], stops: Bool) -> Table {
+  var lines = Map<Spelling, Text>()
+  for row in rows {
+    val = if row.shares_val { "val=0" } else { "" }
+    lines[row.spelling] = "{row.meaning} {row.argument.word} {row.spelling.text} {val}"
+  }
+
+  Table { ..options.parse(lines.values().join("\n")), stops_at_operand: stops }
+}
+
+fn every_pair_of_words() -> List<Command> {
+  words = "x - -- -a -b -ab -ba -bx --a --ab --abc --abd --a=x --ab= --abc=x --abd=x".words().list()
+  words.flat_map(first => (words + [""]).map(second => command_of("{first} {second}")))
+}
+
+test "if any command breaks, so does a generated one" (
+  rows: List<Row>,
+  added: Row,
+  stops_before: Bool,
+  stops_after: Bool,
+) {
+  baseline = Baseline(table_of(rows, stops_before), every_pair_of_words())
+  new_rows =
+    each(rows + [added], [added] + rows, rows.filter(row => row.spelling != added.spelling))
+  found = baseline.breaks(table_of(new_rows, stops_after))
+  expect found.is_empty() or found.any(one => one.example is :generated(_))
+
+  silent = found.filter(one => one.harm() is :silent)
+  expect silent.is_empty() or silent.any(one => one.example is :generated(_))
+}
