@@ -1,0 +1,35 @@
+import ./breaks { Baseline }
+import ./glibc { Command }
+import ./options
+
+const old_text = "verbose none --verbose\noutput required --output\n"
+
+fn verdict_on(name: Str, collected: [Command]) -> Verdict {
+  new_table = options.parse("{old_text}new none --{name}")
+  Verdict(name, Baseline(options.parse(old_text), collected).breaks(new_table))
+}
+
+fn ranked(names: [Str], collected: [Command]) -> List<Text> {
+  rank(names.map(name => verdict_on(name, collected))).map(verdict => verdict.label)
+}
+
+test "a spelling counts once for each kind of harm, however many placements break" {
+  // --out VALUE changes silently, and --out=VALUE, --ou and --o fail.
+  expect verdict_on("out", [["--out", "a"], ["--o", "a"], ["--o=b"], ["--outp=c"]]).damage
+    == Damage { silent_commands: 1, silent_spellings: 1, failed_commands: 2, failed_spellings: 3 }
+}
+
+test "one silent change is worse than many failures" {
+  expect ranked(["v", "verbosity"], [["--ver"], ["--verb"]]) == ["verbosity", "v"]
+}
+
+test "a collected command weighs more than generated ones" {
+  expect ranked(["version", "old", "about"], []) == ["about", "old", "version"]
+  expect ranked(["version", "old", "about"], [["--o=a"]]) == ["about", "version", "old"]
+}
+
+test "names that tie stay in the order they were given in" {
+  expect ranked(["old", "b", "a", "c"], []) == ["b", "a", "c", "old"]
+}
+
+expect rank([]).is_empty()
