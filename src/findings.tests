@@ -1,0 +1,42 @@
+import ./breaks { Baseline }
+import ./options
+
+const old_text = "verbose none --verbose\noutput required --output\n"
+
+// Gives each group as its labels, and then the commands in each of its findings.
+fn outline(proposed: Str, names: [Str], collected: [Command], harm: Harm) -> List<Text> {
+  baseline = Baseline(options.parse(old_text), collected)
+  verdicts =
+    names.map(name => Verdict(name, baseline.breaks(options.parse(proposed).with_name(name))))
+  groups(verdicts, harm).map(group => {
+    findings = group.findings.map(finding => commands_in(finding))
+    "{group.labels.join(" ")}: {findings.join(" | ")}"
+  })
+}
+
+fn commands_in(finding: Finding) -> Text {
+  var commands = [finding.shown.example.command()] + finding.similar
+  commands.map(command => command.join(" ")).join(", ")
+}
+
+const adds_a_flag = old_text + "new none --?"
+
+test "abbreviations that break alike are one finding, after the collected commands" {
+  expect outline(adds_a_flag, ["version"], [["--ve"], ["a", "--ve"]], :failure)
+    == ["version: --ve | a --ve | --ver, --ve, --v"]
+}
+
+test "a spelling is shown once for each kind of harm" {
+  expect outline(adds_a_flag, ["out"], [], :silent) == ["out: --out VALUE"]
+  expect outline(adds_a_flag, ["out"], [], :failure) == ["out: --out=VALUE | --ou VALUE, --o VALUE"]
+}
+
+test "a break that several candidates share is shown once, and first" {
+  proposed = "verbose none --verbose\nother required --output\nnew none --?"
+  expect outline(proposed, ["v", "a"], [], :silent) == [
+    "v a: --output VALUE, --outpu VALUE, --outp VALUE, --out VALUE, --ou VALUE, --o VALUE",
+    "v: --v",
+  ]
+}
+
+expect outline(adds_a_flag, ["about"], [["--v"]], each(Harm.all)).is_empty()
