@@ -1,0 +1,126 @@
+// Writes the report: silent changes, then failures, then what wasn't counted, then the ranking.
+import printf
+import shlex
+import unicode
+import ./breaks { Harm }
+import ./findings { Finding }
+import ./glibc { Command }
+import ./meanings { Meaning, Outcome }
+import ./ranking { Verdict }
+
+// `ranked` has the least damage first. `invalid` has the commands that the old table rejects.
+pub fn write(tool: Str, ranked: [Verdict], invalid: [(Command, Text)]) -> Text {
+  var sections: List<Text> = [
+    breaks_section("Commands that silently change meaning", tool, ranked, :silent),
+    breaks_section("Commands that now fail", tool, ranked, :failure),
+  ]
+  if not invalid.is_empty() { sections.push(invalid_section(tool, invalid)) }
+  sections.push(ranking_section(ranked))
+  sections.join("\n")
+}
+
+fn breaks_section(title: Str, tool: Str, ranked: [Verdict], harm: Harm) -> Text {
+  groups = findings.groups(ranked, harm)
+  if groups.is_empty() { return "{title}: none found\n" }
+
+  var text = "{title}\n"
+  for group in groups {
+    is_shared_by_all = ranked.size > 1 and group.labels.size == ranked.size
+    names: Text = if is_shared_by_all { "any of the names" } else { group.labels.join(" or ") }
+    text.add("\n  With {names}:\n")
+    for finding in group.findings { text.add(finding_lines(tool, finding)) }
+  }
+
+  text
+}
+
+fn finding_lines(tool: Str, finding: Finding) -> Text {
+  example = finding.shown.example
+  note = if example is :collected(_) { "  # collected" } else { "" }
+  var text = "    {command_line(tool, example.command())}{note}\n"
+  text.add("      before: {describe_meaning(finding.shown.before)}\n")
+  text.add("      after:  {describe(finding.shown.after)}\n")
+  if not finding.similar.is_empty() {
+    text.add("      also:   {finding.similar.map(command => quote_all(command)).join(", ")}\n")
+  }
+
+  text
+}
+
+fn invalid_section(tool: Str, invalid: [(Command, Text)]) -> Text {
+  var text = "Collected commands that were already invalid, and don't count\n\n"
+  for (command, reason) in invalid {
+    text.add("    {command_line(tool, command)}\n      before: {describe(:rejected(reason))}\n")
+  }
+
+  text
+}
+
+fn ranking_section(ranked: [Verdict]) -> Text {
+  var rows: List<List<Text>> = [["Rank", "Name", "Silent changes", "Failures"]]
+  for verdict in ranked {
+    damage = verdict.damage
+    place = ranked.find_where(other => other.damage == damage) else panic("it finds itself")
+    rows.push([
+      "{place + 1}",
+      verdict.label,
+      describe_counts(damage.silent_commands, damage.silent_spellings),
+      describe_counts(damage.failed_commands, damage.failed_spellings),
+    ])
+  }
+
+  unicode.format_table(rows, [])
+}
+
+fn describe_counts(commands: Size, spellings: Size) -> Text {
+  var parts = List<Text>()
+  if commands > 0 { parts.push("{commands} collected") }
+  if spellings > 0 { parts.push(spellings.with_noun("spelling", "spellings")) }
+  if parts.is_empty() { "none" } else { parts.join(", ") }
+}
+
+fn describe(outcome: Outcome) -> Text {
+  match outcome {
+    :works(meaning) => describe_meaning(meaning)
+    :rejected(reason) => printf.replace_control_chars(reason)
+  }
+}
+
+fn describe_meaning(meaning: Meaning) -> Text {
+  options = meaning.options.map(use => match use.value {
+    some(value) => "{quote(use.meaning)}={quote(value)}"
+    none => quote(use.meaning)
+  })
+
+  parts = options + meaning.operands.map(operand => "operand {quote(operand)}")
+  if parts.is_empty() { "no options or operands" } else { parts.join(", ") }
+}
+
+fn command_line(tool: Str, command: Command) -> Text {
+  if command.is_empty() { quote(tool) } else { "{quote(tool)} {quote_all(command)}" }
+}
+
+fn quote_all(command: Command) -> Text { command.map(word => quote(word)).join(" ") }
+
+// Quotes a word so that it can be pasted into a shell, and can't disturb a terminal.
+fn quote(word: Str) -> Text {
+  if word.chars.any(c => c.is_unsafe_to_print()) { return quote_with_escapes(word) }
+
+  // shlex quotes every equals sign, which --out=FILE doesn't need.
+  without_equals = word.replace("=", "")
+  if word.starts_with("-") and shlex.quote(without_equals) == without_equals { return word }
+  shlex.quote(word)
+}
+
+fn quote_with_escapes(word: Str) -> Text {
+  var text = "$'"
+  for c in word.chars {
+    if c.is_unsafe_to_print() or c is '\'' | '\\' {
+      for byte in "{c}".bytes { text.add("\\x{Int(byte).hex(2)}") }
+    } else {
+      text.push_char(c)
+    }
+  }
+
+  text + "'"
+}

@@ -1,0 +1,80 @@
+import ./breaks { Baseline }
+import ./options
+
+fn report_on(old_text: Str, proposed: Str, names: [Str], collected: [Command]) -> Text {
+  baseline = Baseline(options.parse(old_text), collected)
+  verdicts = names.map(name => {
+    Verdict("--{name}", baseline.breaks(options.parse(proposed).with_name(name)))
+  })
+
+  write("tool", ranking.rank(verdicts), baseline.already_invalid())
+}
+
+test "silent changes lead, and the ranking comes last" {
+  old_text = "output required --output\n"
+  collected: List<Command> = [["--ou", "my file"], ["--ou"]]
+  expect report_on(old_text, old_text + "new none --?", ["ou", "old", "a", "b"], collected) == """
+    Commands that silently change meaning
+
+      With --ou:
+        tool --ou 'my file'  # collected
+          before: output='my file'
+          after:  new, operand 'my file'
+        tool --ou VALUE
+          before: output=VALUE
+          after:  new, operand VALUE
+
+    Commands that now fail
+
+      With --old:
+        tool --o VALUE
+          before: output=VALUE
+          after:  option '--o' is ambiguous; possibilities: '--output' '--old'
+
+      With --ou:
+        tool --ou=VALUE
+          before: output=VALUE
+          after:  option '--ou' doesn't allow an argument
+        tool --o VALUE
+          before: output=VALUE
+          after:  option '--o' is ambiguous; possibilities: '--output' '--ou'
+
+    Collected commands that were already invalid, and don't count
+
+        tool --ou
+          before: option '--output' requires an argument
+
+    Rank  Name   Silent changes           Failures
+    1     --a    none                     none
+    1     --b    none                     none
+    3     --old  none                     1 spelling
+    4     --ou   1 collected, 1 spelling  2 spellings
+
+    """
+}
+
+test "a break that no name avoids is shown once" {
+  expect report_on("all none -a --a", "new none --?", ["x", "y"], []) == """
+    Commands that silently change meaning: none found
+
+    Commands that now fail
+
+      With any of the names:
+        tool --a
+          before: all
+          after:  unrecognized option '--a'
+          also:   -a
+
+    Rank  Name  Silent changes  Failures
+    1     --x   none            2 spellings
+    1     --y   none            2 spellings
+
+    """
+}
+
+expect quote("it's\n\u{1b}[2J") == `$'it\x27s\x0a\x1b[2J'`
+
+test "a quoted word reads back, and is safe to print" (word: glibc.Word) {
+  expect shlex.split(quote(word)) == [word]
+  expect not quote(word).chars.any(c => c.is_unsafe_to_print())
+}
