@@ -41,7 +41,8 @@ fn long_options(known: Table) -> List<LongOption> {
   var vals = Map<Text, Int>()
   known.longs.map(long => {
     unused = glibc.first_val + vals.size
-    val = i32.of(vals.get_or_insert(long.val, unused)) else panic("a table has under 2^31 options")
+    val = glibc.Val.of(vals.get_or_insert(long.val, unused))
+      else panic("a table has under 2^31 options")
     LongOption { name: long.name, has_arg: long.argument.has_arg, val }
   })
 }

@@ -13,7 +13,10 @@ pub table Argument | word: Str  | has_arg: i32 | colons: Str {
 // `meaning` says what the tool does for an option, and is all that ties two tables together.
 // `val` stands for what getopt_long returns. It decides which names are ambiguous.
 pub data Long { name: Word, argument: Argument, meaning: Text, val: Text }
-pub data Short { letter: u8, argument: Argument, meaning: Text }
+pub data Short { letter: Letter, argument: Argument, meaning: Text }
+
+// In an optstring, a colon marks an argument, and a semicolon makes -W introduce long options.
+pub type Letter = u8 where '!' <= it <= '~' and it != ':' and it != ';'
 
 pub data Table { longs: List<Long> = [], shorts: List<Short> = [], stops_at_operand: Bool = false }
 
@@ -63,10 +66,8 @@ fn Table.add(edit self, spelling: Str, argument: Argument, meaning: Str, val: St
     return
   }
 
-  ['-', letter] = spelling.bytes else fail Problem.bad_spelling(spelling)
-
-  // In an optstring, a colon marks an argument, and a semicolon makes -W introduce long options.
-  if letter is not '!'..='~' or letter is ':' | ';' { fail Problem.bad_spelling(spelling) }
+  ['-', byte] = spelling.bytes else fail Problem.bad_spelling(spelling)
+  letter = Letter.of(byte) else fail Problem.bad_spelling(spelling)
   if @shorts.any(short => short.letter == letter) { fail Problem.repeated(spelling) }
   @shorts.push(Short { letter, argument, meaning })
 }
@@ -80,7 +81,7 @@ fn long_name(text: Str) -> Word {
   is_unusable =
     text.is_empty() or text.chars.any(c => c == '=' or c.is_space() or c.is_unsafe_to_print())
   if is_unusable { fail Problem.bad_spelling("--{text}") }
-  text
+  Word.of(text) else panic("a zero byte is unsafe to print")
 }
 
 pub fn Table.has_placeholder(self) -> Bool { @longs.any(long => long.name.contains(placeholder)) }

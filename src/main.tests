@@ -1,0 +1,87 @@
+import random
+import system { FakeDisk, FakeEnv, FakeLog, FakeStdout }
+import ./glibc { Glibc }
+import ./probes
+
+fn sample_files() -> FakeDisk {
+  var disk = FakeDisk.new()
+  disk.files["old"] = copy "verbose none -v --verbose\n".bytes
+  disk.files["new"] = copy "verbose none -v --verbose\nversion none --?\n".bytes
+  disk.files["bad"] = copy "# It's neither a table nor a command.\nverbose 'flag -v\n".bytes
+  disk
+}
+
+with Env = FakeEnv.new(),
+  Fs, Disk = sample_files(),
+  Log = FakeLog.new(),
+  Stdout, Console = FakeStdout.new()
+
+fn flagcheck(line: Str) -> u8 {
+  Env.arguments = line.words().map(word => Text(word))
+  Stdout.out.clear()
+  main()
+}
+
+test "the exit code says whether any name is safe" {
+  expect flagcheck("old new version about") == 0
+  expect flagcheck("old new version ver") == 1
+}
+
+test "a name may have its dashes, and is only tried once" {
+  expect flagcheck("old new -- --version version") == 1
+  expect Stdout.out.ends_with("Failures\n1     --version  none            3 spellings\n")
+}
+
+test "two finished tables are compared without names" {
+  expect flagcheck("old old") == 0
+  expect Stdout.out.ends_with("1     the proposed table  none            none\n")
+}
+
+table Mistake  | line: Str           | message: Str {
+  no_file      | "old gone a"        | `"gone": no such file or folder`
+  bad_table    | "bad new a"         | "bad:2: expected none, required or optional, but found 'flag"
+  bad_commands | "old new a -c bad"  | "bad:2: a quote is left open, or the line ends with a backslash"
+  swapped      | "new old a"         | "only the proposed table can have --?, and the old one comes first"
+  no_names     | "old new"           | "give at least one name to try for --?"
+  no_place     | "old old a"         | "the proposed table has no --? for the names to take the place of"
+  taken        | "old new a verbose" | "can't try --verbose: --verbose is in the table already"
+  letter       | "old new -- -V"     | "can't try -V: it isn't a long name"
+}
+
+test "a mistake in the input is explained" {
+  mistake = each(Mistake.all)
+  expect flagcheck(mistake.line) == 2
+  expect Stdout.out == "" and Log.lines == ["flagcheck: {mistake.message}"]
+}
+
+test "an index outside the table stops the run with an explanation" {
+  count = probes.generate(options.parse("verbose none -v --verbose")).size
+  Glibc.parse.answer_next(List.filled(count, glibc.Answer.accepted([:long(1, none)])))
+  expect flagcheck("old new version") == 3
+  expect Stdout.out == ""
+  expect Log.lines == [
+    "flagcheck: stopped, since the getopt_long wrapper can't be trusted: "
+      + "it returned index 1, which is outside a table of 1 long option",
+  ]
+}
+
+table Sample | line: Str {
+  breaks     | "tool --ver"
+  works      | "tool -vv a"
+  mid_run    | "tool -xvv"
+  ambiguous  | "tool a --v --v"
+  ended      | "tool -- --ver"
+}
+
+test "reordering the collected commands doesn't change a byte" (samples: List<Sample>, seed: u64) {
+  var lines = samples.map(sample => sample.line)
+  Fs.files["commands"] = lines.join("\n").into_bytes()
+  expect flagcheck("old new ver version -c commands") == 1
+  first_report = copy Stdout.out
+
+  var rng = random.new(seed)
+  rng.shuffle(edit lines)
+  Fs.files["commands"] = lines.join("\n").into_bytes()
+  expect flagcheck("old new ver version -c commands") == 1
+  expect Stdout.out == first_report
+}
