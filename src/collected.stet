@@ -28,7 +28,7 @@ pub fn parse(text: Str) -> List<Command> {
 fn parse_line(line: Str) -> Command? {
   words = shlex.split(line, skip_comments: true) else fail Problem.open_quote
   program = try words.first()
-  if program.starts_with("-") { fail Problem.no_program }
+  if program.starts_with("-") or program.has('=') { fail Problem.no_program }
   if has_shell_syntax(line) { fail Problem.shell_syntax }
   words[1..].map(word => Word.of(word) else fail Problem.zero_byte)
 }

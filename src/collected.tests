@@ -14,7 +14,7 @@ test "order and repeats make no difference" {
 
 expect parse("t\nt 'a") fails BadLine { number: 2, problem: :open_quote }
 expect parse("t a \\\n b") fails BadLine { number: 1, problem: :open_quote }
-expect parse("--verbose") fails BadLine { number: 1, problem: :no_program }
+expect parse(each("--verbose", "LANG=C t -v")) fails BadLine { number: 1, problem: :no_program }
 expect parse("t a\0b") fails BadLine { number: 1, problem: :zero_byte }
 
 test "a line with more than one command, or a redirection, is refused" {
