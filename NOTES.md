@@ -12,3 +12,19 @@
 4. Reordering my examples never changes a verdict.
 5. An index outside the table stops the run with an explanation, and I get no report.
 6. Silent changes lead the report, and no name is ranked above one that does less damage.
+
+## Other rules
+- A command's meaning is its options, in order and with their values, and its operands.
+- The tool is taken to call `getopt_long`, and not `getopt_long_only`, without POSIXLY_CORRECT or
+  `W;`. So `-:` and `-;` can't be options.
+- Candidates are long names. One that's already in the proposed table stops the run with exit code
+  2, as does a spelling that's in a table twice. A candidate that's given twice is tried once.
+- Names that tie share a rank, and stay in the order they were given in.
+- Collected commands with the same arguments count once, and are shown sorted. Those that were
+  already invalid are listed, so that a mistake in the old table gets noticed.
+- A spelling counts at most once as a silent change and once as a failure, however many of its
+  placements break.
+- A break that comes from another difference between the tables counts against every name that has
+  it, and is shown once.
+- The empty abbreviation, as in `--=VALUE`, isn't generated, though glibc accepts it when no two
+  long options differ. In a collected command, it's checked like anything else.
