@@ -38,6 +38,12 @@ test "a value that becomes an operand is a silent change" {
   expect harm_to("--out a", "out required --out", "out optional --out") == :silent
 }
 
+test "an option that's now given twice, or no longer is, is a silent change" {
+  expect harm_to("--verbose --v", verbose + "other none --v", verbose) == :silent
+  expect harm_to("--out --out", "out required --out", "out none --out") == :silent
+  expect harm_to("-vv", verbose, "verbose optional -v") == :silent
+}
+
 test "an invalid command doesn't count, whether it starts to work or fails in a new way" {
   line = each("--version", "--ver --bogus", "--ver=1", "--vers=1")
   expect harm_to(line, verbose, verbose + "version none --version") is none

@@ -55,15 +55,49 @@ spec fn is_in_table(known: Table, found: Found) -> Bool {
   }
 }
 
+// Whether `use` is the table's option for that index or letter, with the value that glibc found.
+spec fn is_use_of(known: Table, found: Found, use: Use) -> Bool {
+  match found {
+    :long(index, value) => known.longs.get(index)?.meaning == use.meaning and use.value == value
+    :short(letter, value) => use.value == value
+      and any short in known.shorts { short.letter == letter and short.meaning == use.meaning }
+    :operand(_) => false
+  }
+}
+
+spec fn options_in(all: [Found]) -> [Found] { all.filter(found => found is not :operand(_)) }
+spec fn operands_in(all: [Found]) -> [Found] { all.filter(found => found is :operand(_)) }
+
+// A meaning has all that glibc found and nothing else, in the same order and with any repeats.
+spec fn is_meaning_of(known: Table, all: [Found], meaning: Meaning) -> Bool {
+  meaning.options.size == options_in(all).size
+    and meaning.operands.size == operands_in(all).size
+    and (every at, found in options_in(all) { is_use_of(known, found, meaning.options[at]) })
+    and (every at, found in operands_in(all) { found == :operand(meaning.operands[at]) })
+}
+
+pub spec fn is_outcome_of(known: Table, answer: Answer, outcome: Outcome) -> Bool {
+  match answer {
+    :accepted(all) => outcome is :works(meaning) and is_meaning_of(known, all, meaning)
+    :rejected(_) => outcome is :rejected(_)
+  }
+}
+
 fn interpret(known: Table, answer: Answer) -> Outcome {
   claim fails == (answer is :accepted(all) and any found in all { not is_in_table(known, found) })
   claim if succeeds { (result is :works(_)) == (answer is :accepted(_)) }
+  claim if succeeds { is_outcome_of(known, answer, result) }
 
   match answer {
     :rejected(message) => :rejected(message.utf8_lossy())
     :accepted(all) => {
       var meaning = Meaning {}
-      for found in all { meaning.add(known, found) }
+      for at, found in all {
+        invariant is_meaning_of(known, all[..at], meaning)
+
+        meaning.add(known, found)
+      }
+
       :works(meaning)
     }
   }

@@ -12,6 +12,13 @@ test "every spelling of an option has the same meaning" {
   expect outcome("quiet none -q --quiet\nout required -o --output --file", line) == only("out", "x")
 }
 
+test "a meaning keeps every option and operand, in order and with repeats" {
+  all = Use { meaning: "all", value: none }
+  out = Use { meaning: "out", value: "x" }
+  expect outcome("all none -a --all\nout required -o --out", "y --all --all -ox -aa x --out x x")
+    == :works(Meaning { options: [all, all, out, all, all, out], operands: ["y", "x", "x"] })
+}
+
 test "an optional argument has to be attached" {
   expect outcome("color optional -c --color", each("-cx", "--color=x")) == only("color", "x")
   expect outcome("color optional -c --color", each("-c x", "--color x"))
