@@ -20,31 +20,90 @@ pub fn WrongAnswer.message(self) -> Text {
   }
 }
 
+// Whether glibc was asked about just these commands and this table, and `all` is what it answered.
+pub spec fn are_from_glibc(known: Table, commands: [Command], all: [Outcome]) -> Bool {
+  any Glibc.parse(letters, longs, asked) returned answers {
+    letters.bytes == optstring_for(known)
+      and are_long_options_of(known, longs)
+      and asked == commands
+      and answers.size == commands.size
+      and all.size == commands.size
+      and every at, answer in answers { is_outcome_of(known, answer, all[at]) }
+  }
+}
+
 // Returns each command's outcome, in the same order.
 pub fn outcomes(known: Table, commands: [Command]) -> List<Outcome> {
   claim if succeeds { result.size == commands.size }
+  claim if succeeds { are_from_glibc(known, commands, result) }
+
+  // It only refuses an answer that's impossible.
+  claim fails
+    == any Glibc.parse returned answers {
+      answers.size != commands.size or any answer in answers { is_outside_table(known, answer) }
+    }
 
   answers = Glibc.parse(optstring(known), long_options(known), commands)
   if answers.size != commands.size { fail WrongAnswer.miscounted(answers.size, commands.size) }
   answers.map(answer => interpret(known, answer))
 }
 
+spec fn optstring_for(known: Table) -> [u8] {
+  mode: u8 = if known.stops_at_operand { '+' } else { '-' }
+  [mode] + known.shorts.flat_map(
+    short => [u8(short.letter)] + match short.argument {
+      :absent => []
+      :required => [':']
+      :optional => [':', ':']
+    }
+  )
+}
+
 // A leading minus reads the same options and operands as glibc's default, which moves the operands
 // to the end. But POSIXLY_CORRECT can't override it.
 fn optstring(known: Table) -> Word {
+  claim result.bytes == optstring_for(known)
+
   var text = if known.stops_at_operand { "+" } else { "-" }
   for short in known.shorts { text.add("{Char(short.letter)}{short.argument.colons}") }
   text
 }
 
+// Each option is at its own index, and two share a `val` only if the table says so.
+spec fn are_long_options_of(known: Table, given: [LongOption]) -> Bool {
+  given.size == known.longs.size and every at, long in known.longs {
+    given[at].name == long.name
+      and given[at].has_arg == long.argument.has_arg
+      and every other in 0..at {
+        (given[other].val == given[at].val) == (known.longs[other].val == long.val)
+      }
+  }
+}
+
 fn long_options(known: Table) -> List<LongOption> {
-  var vals = Map<Text, Int>()
-  known.longs.map(long => {
+  claim are_long_options_of(known, result)
+
+  var given = List<LongOption>(), vals = Map<Text, Int>()
+  for at, long in known.longs {
+    invariant given.size == at
+    invariant every _, val in vals { val < glibc.first_val + vals.size }
+    invariant every a, val_a in vals {
+      every b, val_b in vals { a == b or val_a != val_b }
+    }
+
+    invariant every done in 0..at {
+      given[done].name == known.longs[done].name
+        and given[done].has_arg == known.longs[done].argument.has_arg
+        and vals.get(known.longs[done].val) == Int(given[done].val)
+    }
+
     unused = glibc.first_val + vals.size
     val = glibc.Val.of(vals.get_or_insert(long.val, unused))
       else panic("a table has under 2^31 options")
-    LongOption { name: long.name, has_arg: long.argument.has_arg, val }
-  })
+    given.push(LongOption { name: long.name, has_arg: long.argument.has_arg, val })
+  }
+
+  given
 }
 
 spec fn is_in_table(known: Table, found: Found) -> Bool {
@@ -53,6 +112,10 @@ spec fn is_in_table(known: Table, found: Found) -> Bool {
     :short(letter, _) => any short in known.shorts { short.letter == letter }
     :operand(_) => true
   }
+}
+
+spec fn is_outside_table(known: Table, answer: Answer) -> Bool {
+  answer is :accepted(all) and any found in all { not is_in_table(known, found) }
 }
 
 // Whether `use` is the table's option for that index or letter, with the value that glibc found.
@@ -84,7 +147,7 @@ pub spec fn is_outcome_of(known: Table, answer: Answer, outcome: Outcome) -> Boo
 }
 
 fn interpret(known: Table, answer: Answer) -> Outcome {
-  claim fails == (answer is :accepted(all) and any found in all { not is_in_table(known, found) })
+  claim fails == is_outside_table(known, answer)
   claim if succeeds { (result is :works(_)) == (answer is :accepted(_)) }
   claim if succeeds { is_outcome_of(known, answer, result) }
 

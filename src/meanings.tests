@@ -58,3 +58,8 @@ test "a missing answer is refused" {
   Glibc.parse.answer_next([])
   expect outcome("a none -a", "-a") fails :miscounted(0, 1)
 }
+
+test "an extra answer is refused" {
+  Glibc.parse.answer_next([:accepted([]), :accepted([])])
+  expect outcome("a none -a", "-a") fails :miscounted(2, 1)
+}
