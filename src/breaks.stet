@@ -24,6 +24,8 @@ pub type Break {
   claim @after != :works(@before)
 
 pub fn Break.harm(self) -> Harm {
+  claim (result is :failure) == (@after is :rejected(_))
+
   if @after is :works(_) { :silent } else { :failure }
 }
 
@@ -32,17 +34,41 @@ pub type Baseline { examples: List<Example>, before: List<Outcome> }
   claim @before.size == @examples.size
 
 pub fn Baseline.new(old_table: Table, collected: [Command]) -> Baseline {
+  // Each collected command is tried once, and so is each generated one.
+  claim if succeeds {
+    any probes.generate(known) returned generated {
+      known == old_table
+        and result.examples
+          == collected.map(command => Example.collected(command))
+            + generated.map(probe => Example.generated(probe))
+    }
+  }
+
+  claim if succeeds { were_parsed(old_table, result.examples, result.before) }
+
   examples = collected.map(command => Example.collected(command))
     + probes.generate(old_table).map(probe => Example.generated(probe))
   Baseline { before: outcomes(old_table, examples), examples }
 }
 
 pub fn Baseline.breaks(self, new_table: Table) -> List<Break> {
+  claim if succeeds {
+    any outcomes(known, tried) returned after {
+      known == new_table and tried == @examples and are_breaks(@examples, @before, after, result)
+    }
+  }
+
   compare(@examples, @before, outcomes(new_table, @examples))
 }
 
 // Returns the collected commands that the old table rejects, each with glibc's reason.
 pub fn Baseline.already_invalid(self) -> List<(Command, Text)> {
+  claim every command: Command, reason: Text {
+    result.has((command, reason)) == any at, example in @examples {
+      example == :collected(command) and @before[at] == :rejected(reason)
+    }
+  }
+
   var invalid = List<(Command, Text)>()
   for at, example in @examples {
     if example is :collected(command) and @before[at] is :rejected(reason) {
@@ -53,7 +79,18 @@ pub fn Baseline.already_invalid(self) -> List<(Command, Text)> {
   invalid
 }
 
+spec fn were_parsed(known: Table, examples: [Example], all: [Outcome]) -> Bool {
+  any meanings.outcomes(asked, commands) returned answered {
+    asked == known
+      and answered == all
+      and commands.size == examples.size
+      and every at, example in examples { commands[at] == example.command() }
+  }
+}
+
 fn outcomes(known: Table, examples: [Example]) -> List<Outcome> {
+  claim if succeeds { were_parsed(known, examples, result) }
+
   meanings.outcomes(known, examples.map(example => example.command()))
 }
 
@@ -61,8 +98,19 @@ spec fn shows(found: Break, example: Example, before: Outcome, after: Outcome) -
   found.example == example and before == :works(found.before) and found.after == after
 }
 
+// Whether `all` has each example that worked and now has another outcome, once, and nothing else.
+spec fn are_breaks(examples: [Example], before: [Outcome], after: [Outcome], all: [Break]) -> Bool {
+  if before.size != examples.size or after.size != examples.size { return false }
+  broken =
+    range_list(0, examples.size).filter(at => before[at] is :works(_) and after[at] != before[at])
+  all.size == broken.size
+    and every i, at in broken { shows(all[i], examples[at], before[at], after[at]) }
+}
+
 fn compare(examples: [Example], before: [Outcome], after: [Outcome]) -> List<Break> {
   require before.size == examples.size and after.size == examples.size
+
+  claim are_breaks(examples, before, after, result)
 
   // Each break is one of the examples, with the outcomes that it really had.
   claim every found in result {

@@ -21,7 +21,7 @@ pub fn WrongAnswer.message(self) -> Text {
 }
 
 // Whether glibc was asked about just these commands and this table, and `all` is what it answered.
-pub spec fn are_from_glibc(known: Table, commands: [Command], all: [Outcome]) -> Bool {
+spec fn are_from_glibc(known: Table, commands: [Command], all: [Outcome]) -> Bool {
   any Glibc.parse(letters, longs, asked) returned answers {
     letters.bytes == optstring_for(known)
       and are_long_options_of(known, longs)
@@ -139,7 +139,7 @@ spec fn is_meaning_of(known: Table, all: [Found], meaning: Meaning) -> Bool {
     and (every at, found in operands_in(all) { found == :operand(meaning.operands[at]) })
 }
 
-pub spec fn is_outcome_of(known: Table, answer: Answer, outcome: Outcome) -> Bool {
+spec fn is_outcome_of(known: Table, answer: Answer, outcome: Outcome) -> Bool {
   match answer {
     :accepted(all) => outcome is :works(meaning) and is_meaning_of(known, all, meaning)
     :rejected(_) => outcome is :rejected(_)
