@@ -28,6 +28,15 @@ test "a collected command weighs more than generated ones" {
   expect ranked(["version", "old", "about"], [["--o=a"]]) == ["about", "version", "old"]
 }
 
+test "a collected command that changes silently weighs more than spellings that do" {
+  proposed = options.parse("{old_text}on none --?\noff none --?t")
+  baseline = Baseline(options.parse(old_text), [["--ver"]])
+  verdicts = ["ver", "ou"].map(name => Verdict(name, baseline.breaks(proposed.with_name(name))))
+  expect verdicts.map(verdict => (verdict.damage.silent_commands, verdict.damage.silent_spellings))
+    == [(1, 1), (0, 2)]
+  expect rank(verdicts).map(verdict => verdict.label) == ["ou", "ver"]
+}
+
 test "names that tie stay in the order they were given in" {
   expect ranked(["old", "b", "a", "c"], []) == ["b", "a", "c", "old"]
 }
