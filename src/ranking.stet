@@ -141,3 +141,18 @@ pub fn rank(verdicts: [Verdict]) -> List<Verdict> {
 
   verdicts.sorted_by(verdict => verdict.damage.weight())
 }
+
+// Returns the rank to print for one of `all`. The best is 1, and names that tie share theirs.
+pub fn place(verdict: Verdict, all: [Verdict]) -> Int {
+  claim result == 1 + all.count(other => other.damage.is_less_than(verdict.damage))
+
+  1 + all.count(other => other.damage.weight() < verdict.damage.weight())
+}
+
+// A name never looks as good as one that does less damage, or worse than one that does the same.
+pub proof fn only_ties_share_a_place(a: Verdict, b: Verdict, all: [Verdict]) {
+  require all.has(a), all.has(b)
+
+  claim (place(a, all) == place(b, all)) == (a.damage == b.damage)
+  claim (place(a, all) < place(b, all)) == a.damage.is_less_than(b.damage)
+}

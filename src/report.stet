@@ -57,12 +57,19 @@ fn invalid_section(tool: Str, invalid: [(Command, Text)]) -> Text {
 }
 
 fn ranking_section(ranked: [Verdict]) -> Text {
+  claim before unicode.format_table(rows) {
+    rows.size == ranked.size + 1 and every at, verdict in ranked {
+      rows[at + 1].size == 4
+        and rows[at + 1][0] == "{ranking.place(verdict, ranked)}"
+        and rows[at + 1][1] == verdict.label
+    }
+  }
+
   var rows: List<List<Text>> = [["Rank", "Name", "Silent changes", "Failures"]]
   for verdict in ranked {
     damage = verdict.damage
-    place = ranked.find_where(other => other.damage == damage) else panic("it finds itself")
     rows.push([
-      "{place + 1}",
+      "{ranking.place(verdict, ranked)}",
       verdict.label,
       describe_counts(damage.silent_commands, damage.silent_spellings),
       describe_counts(damage.failed_commands, damage.failed_spellings),

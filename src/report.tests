@@ -72,6 +72,18 @@ test "a break that no name avoids is shown once" {
     """
 }
 
+test "names don't share a rank if only their collected failures differ" {
+  old_text = "verbose none --verbose\noutput none --output\n"
+  expect report_on(old_text, old_text + "new none --?", ["vim", "old", "odd"], [["--v"]])
+    .ends_with("""
+      Rank  Name   Silent changes  Failures
+      1     --old  none            1 spelling
+      1     --odd  none            1 spelling
+      3     --vim  none            1 collected, 1 spelling
+
+      """)
+}
+
 expect quote("it's\n\u{1b}[2J") == `$'it\x27s\x0a\x1b[2J'`
 
 test "a quoted word reads back, and is safe to print" (word: glibc.Word) {
