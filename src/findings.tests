@@ -1,4 +1,5 @@
 import ./breaks { Baseline }
+import ./glibc { Command }
 import ./options
 
 const old_text = "verbose none --verbose\noutput required --output\n"
@@ -15,7 +16,7 @@ fn outline(proposed: Str, names: [Str], collected: [Command], harm: Harm) -> Lis
 }
 
 fn commands_in(finding: Finding) -> Text {
-  var commands = [finding.shown.example.command()] + finding.similar
+  var commands = [finding.shown.example.command()] + finding.similar.map(probe => probe.command())
   commands.map(command => command.join(" ")).join(", ")
 }
 
@@ -40,3 +41,22 @@ test "a break that several candidates share is shown once, and first" {
 }
 
 expect outline(adds_a_flag, ["about"], [["--v"]], each(Harm.all)).is_empty()
+
+// Gives the findings for two finished tables.
+fn between(before: Str, after: Str, harm: Harm) -> List<Text> {
+  all = Baseline(options.parse(before), []).breaks(options.parse(after))
+  condense(all.filter(found => found.harm() == harm)).map(finding => commands_in(finding))
+}
+
+test "a letter that only changes in a run is shown in one" {
+  expect between("a none -a\nb none -b", "a optional -a\nb none -b", :silent) == ["-aa"]
+}
+
+test "spellings that turn into different options are shown apart" {
+  expect between("all none --all", "all none --all\nx none --a\ny none --al", :silent)
+    == ["--al", "--a"]
+}
+
+test "spellings that were different options are shown apart" {
+  expect between("a none -a\nb none -b", "", :failure) == ["-a", "-b"]
+}

@@ -41,7 +41,8 @@ fn finding_lines(tool: Str, finding: Finding) -> Text {
   text.add("      before: {describe_meaning(finding.shown.before)}\n")
   text.add("      after:  {describe(finding.shown.after)}\n")
   if not finding.similar.is_empty() {
-    text.add("      also:   {finding.similar.map(command => quote_all(command)).join(", ")}\n")
+    similar = finding.similar.map(probe => quote_all(probe.command()))
+    text.add("      also:   {similar.join(", ")}\n")
   }
 
   text
