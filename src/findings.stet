@@ -12,21 +12,84 @@ pub data Group { labels: List<Text>, findings: List<Finding> }
 
 // Returns the findings of one kind of harm. Those that the most candidates share come first.
 pub fn groups(verdicts: [Verdict], harm: Harm) -> List<Group> {
-  var labels_by_finding = Map<Finding, List<Text>>()
-  for verdict in verdicts {
-    for finding in condense(verdict.breaks.filter(found => found.harm() == harm)) {
-      labels_by_finding.get_or_insert(finding, []).push(verdict.label)
+  // No name is blamed for what it doesn't do.
+  claim every group in result {
+    every finding in group.findings {
+      every label in group.labels { is_to_blame(label, finding, verdicts, harm) }
+    }
+  }
+
+  // Each break that a ranking counts is there, under its name.
+  claim every verdict in verdicts {
+    every found in verdict.breaks {
+      if found.harm() == harm {
+        any group in result {
+          group.labels.has(verdict.label)
+            and any finding in group.findings { finding.covers(found) }
+        }
+      }
     }
   }
 
   var findings_by_labels = Map<List<Text>, List<Finding>>()
-  for finding, labels in labels_by_finding {
+  blamed = labels_by_finding(verdicts, harm)
+  for finding, labels in blamed {
+    invariant every key, findings in findings_by_labels {
+      every done in findings { blamed.get(done) == key }
+    }
+
+    invariant every done, its_labels in blamed {
+      _rest.has(done) or findings_by_labels.get(its_labels) is some(its) and its.has(done)
+    }
+
     findings_by_labels.get_or_insert(labels, []).push(finding)
   }
 
-  findings_by_labels
-    .map((labels, findings) => Group { labels, findings })
-    .sorted_by(group => -group.labels.size)
+  unsorted = findings_by_labels.map((labels, findings) => Group { labels, findings })
+  prove every finding, labels in blamed {
+    any group in unsorted { group.labels == labels and group.findings.has(finding) }
+  }
+
+  unsorted.sorted_by(group => -group.labels.size)
+}
+
+spec fn is_to_blame(label: Text, finding: Finding, verdicts: [Verdict], harm: Harm) -> Bool {
+  finding.shown.harm() == harm and any verdict in verdicts {
+    verdict.label == label and finding.is_true_of(verdict.breaks)
+  }
+}
+
+spec fn is_covered(verdict: Verdict, harm: Harm, blamed: Map<Finding, List<Text>>) -> Bool {
+  every found in verdict.breaks {
+    if found.harm() == harm {
+      any finding, labels in blamed { finding.covers(found) and labels.has(verdict.label) }
+    }
+  }
+}
+
+fn labels_by_finding(verdicts: [Verdict], harm: Harm) -> Map<Finding, List<Text>> {
+  claim every finding, labels in result {
+    every label in labels { is_to_blame(label, finding, verdicts, harm) }
+  }
+
+  claim every verdict in verdicts { is_covered(verdict, harm, result) }
+
+  var labels = Map<Finding, List<Text>>()
+  for at, verdict in verdicts {
+    invariant every done in verdicts[..at] { is_covered(done, harm, labels) }
+
+    findings = condense(verdict.breaks.filter(found => found.harm() == harm))
+    for next, finding in findings {
+      invariant every done in verdicts[..at] { is_covered(done, harm, labels) }
+      invariant every done in findings[..next] {
+        labels.get(done) is some(its) and its.has(verdict.label)
+      }
+
+      labels.get_or_insert(finding, []).push(verdict.label)
+    }
+  }
+
+  labels
 }
 
 // Generated commands are similar if they differ only in their spelling, and are read as the same
