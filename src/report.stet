@@ -10,6 +10,17 @@ import ./ranking { Verdict }
 
 // `ranked` has the least damage first. `invalid` has the commands that the old table rejects.
 pub fn write(tool: Str, ranked: [Verdict], invalid: [(Command, Text)]) -> Text {
+  // The whole section on silent changes leads, and the one on failures comes next.
+  claim any breaks_section(_, _, first_ranked, first_harm) returned first {
+    any breaks_section(_, _, second_ranked, second_harm) returned second {
+      first_ranked == ranked
+        and first_harm is :silent
+        and second_ranked == ranked
+        and second_harm is :failure
+        and result.bytes.starts_with(first.bytes + ['\n'] + second.bytes)
+    }
+  }
+
   var sections: List<Text> = [
     breaks_section("Commands that silently change meaning", tool, ranked, :silent),
     breaks_section("Commands that now fail", tool, ranked, :failure),
@@ -20,6 +31,11 @@ pub fn write(tool: Str, ranked: [Verdict], invalid: [(Command, Text)]) -> Text {
 }
 
 fn breaks_section(title: Str, tool: Str, ranked: [Verdict], harm: Harm) -> Text {
+  // No finding is left out, however many there are.
+  claim every group in findings.groups(ranked, harm) {
+    every finding in group.findings { result.contains(finding_lines(tool, finding)) }
+  }
+
   groups = findings.groups(ranked, harm)
   if groups.is_empty() { return "{title}: none found\n" }
 

@@ -84,6 +84,10 @@ test "names don't share a rank if only their collected failures differ" {
       """)
 }
 
+expect command_line("my tool", []) == "'my tool'"
+expect describe(:works(Meaning {})) == "no options or operands"
+expect not describe(:rejected("unrecognized option '--\u{1b}[2J'")).has('\u{1b}')
+
 expect quote("it's\n\u{1b}[2J") == `$'it\x27s\x0a\x1b[2J'`
 
 test "a quoted word reads back, and is safe to print" (word: glibc.Word) {
