@@ -15,8 +15,9 @@ pub table Argument | word: Str  | has_arg: i32 | colons: Str {
 pub data Long { name: Word, argument: Argument, meaning: Text, val: Text }
 pub data Short { letter: Letter, argument: Argument, meaning: Text }
 
-// In an optstring, a colon marks an argument, and a semicolon makes -W introduce long options.
-pub type Letter = u8 where '!' <= it <= '~' and it != ':' and it != ';'
+// In an optstring, a colon marks an argument, and a semicolon makes -W introduce long options. A
+// minus would be spelled --, which ends the options.
+pub type Letter = u8 where '!' <= it <= '~' and it != ':' and it != ';' and it != '-'
 
 pub data Table { longs: List<Long> = [], shorts: List<Short> = [], stops_at_operand: Bool = false }
 

@@ -27,11 +27,31 @@ pub fn Probe.command(self) -> Command {
 
 fn is_long(spelling: Str) -> Bool { spelling.starts_with("--") }
 
+spec fn suits(placement: Placement, spelling: Word) -> Bool {
+  placement is not :in_a_run or not spelling.starts_with("--")
+}
+
+spec fn is_tried(spelling: Word, all: [Probe]) -> Bool {
+  every placement in Placement.all {
+    if suits(placement, spelling) { all.has(Probe { spelling, placement }) }
+  }
+}
+
 // Returns every spelling in every placement that suits it.
 pub fn generate(known: Table) -> List<Probe> {
+  claim every spelling in spellings(known) { is_tried(spelling, result) }
+
   var probes = List<Probe>()
-  for spelling in spellings(known) {
-    for placement in Placement.all {
+  all = spellings(known)
+  for at, spelling in all {
+    invariant every done in all[..at] { is_tried(done, probes) }
+
+    for next, placement in Placement.all {
+      invariant every done in all[..at] { is_tried(done, probes) }
+      invariant every done in Placement.all[..next] {
+        if suits(done, spelling) { probes.has(Probe { spelling, placement: done }) }
+      }
+
       if placement is :in_a_run and is_long(spelling) { continue }
       probes.push(Probe { spelling, placement })
     }
@@ -44,12 +64,19 @@ pub fn generate(known: Table) -> List<Probe> {
 
 // Each name comes before its abbreviations, since people are likelier to use a longer one.
 fn spellings(known: Table) -> List<Word> {
+  claim every short in known.shorts { result.has("-{Char(short.letter)}") }
+  claim every long in known.longs {
+    every size in 1..=long.name.size {
+      if long.name.is_boundary(size) {
+        any word in result { word == "--{long.name[..size]}" }
+      }
+    }
+  }
+
   var all = Set<Word>()
   for long in known.longs {
-    var name: Text = long.name
-    while not name.is_empty() {
-      all.add("--{name}")
-      _ = name.pop()
+    for size in reverse 1..=long.name.size {
+      if long.name.is_boundary(size) { all.add("--{long.name[..size]}") }
     }
   }
 
