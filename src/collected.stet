@@ -13,15 +13,64 @@ pub data BadLine { number: Int, problem: Problem }
 
 // Returns the distinct commands, sorted so that the order of the lines can't affect anything.
 pub fn parse(text: Str) -> List<Command> {
+  claim if succeeds { result.strictly_sorted((a, b) => a < b) }
+  claim if succeeds {
+    every command in result {
+      any line in text.lines() { gives(line, command) }
+    }
+  }
+
+  claim if succeeds {
+    every line in text.lines() {
+      parse_line(line) returns given
+        and (given is none or any command in result { given == command })
+    }
+  }
+
   var commands = List<Command>()
   for index, line in text.lines() {
     command = parse_line(line) catch problem { fail BadLine { number: index + 1, problem } }
     if command is some(arguments) { commands.push(arguments) }
   }
 
+  distinct_in_order(commands)
+}
+
+fn distinct_in_order(take commands: List<Command>) -> List<Command> {
+  claim result.strictly_sorted((a, b) => a < b)
+  claim every command: Command { result.has(command) == (old commands).has(command) }
+
+  prove every a in commands {
+    every b in commands { not (a < b and b < a) }
+  }
+
+  prove every a in commands {
+    every b in commands { a < b or b < a or a == b }
+  }
+
+  prove every a in commands {
+    every b in commands {
+      every c in commands { not (a < c) or a < b or b < c }
+    }
+  }
+
   commands.sort()
+  prove commands.sorted((a, b) => a < b)
   commands.dedup()
   commands
+}
+
+spec fn gives(line: Str, command: Command) -> Bool {
+  parse_line(line) returns given and given == command
+}
+
+// Reordering or repeating the lines changes nothing that the rest of the program sees.
+pub proof fn order_is_ignored(a: Str, b: Str) {
+  require parse(a) returns _, parse(b) returns _
+  require every line in a.lines() { b.lines().has(line) }
+  require every line in b.lines() { a.lines().has(line) }
+
+  claim parse(a) == parse(b) by { same_members_sorted(parse(a), parse(b), (x, y) => x < y) }
 }
 
 // Returns none for a blank line or a comment.
