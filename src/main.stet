@@ -72,10 +72,66 @@ fn candidates(proposed: Table, names: [Text]) -> List<Candidate> {
   })
 }
 
+spec fn is_verdict_on(candidate: Candidate, verdict: Verdict) -> Bool {
+  verdict.label == candidate.label
+    and any Baseline.breaks(_, tried) returned all {
+      tried == candidate.named_table and all == verdict.breaks
+    }
+}
+
+// Gives each candidate all that its own table breaks.
+fn judge(baseline: Baseline, to_try: [Candidate]) -> List<Verdict> {
+  claim if succeeds {
+    result.size == to_try.size
+      and every at, verdict in result { is_verdict_on(to_try[at], verdict) }
+  }
+
+  claim if succeeds { meanings.interpret never failed }
+
+  var verdicts = List<Verdict>()
+  for at, candidate in to_try {
+    invariant meanings.interpret never failed
+    invariant verdicts.size == at
+      and every done, verdict in verdicts { is_verdict_on(to_try[done], verdict) }
+
+    verdicts.push(Verdict(candidate.label, baseline.breaks(candidate.named_table)))
+  }
+
+  verdicts
+}
+
 // Prints the report, and returns whether some candidate breaks nothing.
 fn run(arguments: Arguments) -> Bool {
   // There's no report once an answer from the C code has been refused.
   claim before io.write_stdout(_) { not meanings.interpret failed _ }
+  claim before io.write_stdout(_) { not meanings.outcomes failed _ }
+
+  // Every collected command and every candidate is tried, and what's printed is the report on them.
+  claim before Baseline.new(_, tried) {
+    arguments.commands is none or any read_commands returned all { tried == all }
+  }
+
+  claim before judge(_, tried) {
+    any candidates returned all { tried == all }
+  }
+
+  claim before ranking.rank(verdicts) {
+    any judge returned all { verdicts == all }
+  }
+
+  claim before report.write(_, ranked, _) {
+    any ranking.rank returned all { ranked == all }
+  }
+
+  claim if succeeds {
+    any report.write returned text { io.printed() == text.bytes }
+  }
+
+  claim if succeeds {
+    any ranking.rank(verdicts) returned _ {
+      result == any verdict in verdicts { verdict.breaks.is_empty() }
+    }
+  }
 
   old_table = read_table(arguments.old_table)
   if old_table.has_placeholder() {
@@ -86,12 +142,15 @@ fn run(arguments: Arguments) -> Bool {
   commands = if arguments.commands is some(file) { read_commands(file) } else { [] }
 
   baseline = Baseline(old_table, commands)
-  verdicts = to_try.map(each => Verdict(each.label, baseline.breaks(each.named_table)))
+  verdicts = judge(baseline, to_try)
   io.write_stdout(report.write(arguments.tool, ranking.rank(verdicts), baseline.already_invalid()))
   verdicts.any(verdict => verdict.breaks.is_empty())
 }
 
 fn main() -> u8 {
+  claim (result == 0) == (run returned true or cli.report returned 0)
+  claim if meanings.outcomes failed _ { result == 3 }
+
   arguments = cli.read<Arguments>("flagcheck") catch e { return cli.report(e) }
   has_safe_name = run(arguments) catch e {
     return match e {

@@ -65,6 +65,33 @@ test "an index outside the table stops the run with an explanation" {
   ]
 }
 
+test "a wrong answer about the last name stops the run too" {
+  count = probes.generate(options.parse("verbose none -v --verbose")).size
+  honest = List.filled(count, glibc.Answer.accepted([:long(0, none)]))
+  (wrong, message) = each(
+    (
+      honest[1..] + [glibc.Answer.accepted([:long(2, none)])],
+      "index 2, which is outside a table of 2 long options",
+    ),
+    (
+      honest[1..] + [glibc.Answer.accepted([:short('x', none)])],
+      "the letter with code 120, which isn't in the table",
+    ),
+    (copy honest[..1], "1 answer for {count} commands"),
+  )
+
+  for answers in [honest, honest, wrong] { Glibc.parse.answer_next(answers) }
+  expect flagcheck("old new about version") == 3
+  expect Stdout.out == ""
+  expect Log.lines
+    == ["flagcheck: stopped, since the getopt_long wrapper can't be trusted: it returned {message}"]
+}
+
+test "a wrong command line isn't taken for a verdict" {
+  expect flagcheck(each("", "old", "old new a --bogus")) == 2
+  expect Stdout.out == ""
+}
+
 table Sample | line: Str {
   breaks     | "tool --ver"
   works      | "tool -vv a"

@@ -36,6 +36,7 @@ spec fn are_from_glibc(known: Table, commands: [Command], all: [Outcome]) -> Boo
 pub fn outcomes(known: Table, commands: [Command]) -> List<Outcome> {
   claim if succeeds { result.size == commands.size }
   claim if succeeds { are_from_glibc(known, commands, result) }
+  claim if succeeds { interpret never failed }
 
   // It only refuses an answer that's impossible.
   claim fails
