@@ -20,8 +20,8 @@
 - Candidates are long names. One that's already in the proposed table stops the run with exit code
   2, as does a spelling that's in a table twice. A candidate that's given twice is tried once.
 - Names that tie share a rank, and stay in the order they were given in.
-- Collected commands with the same arguments count once, and are shown sorted. Those that were
-  already invalid are listed, so that a mistake in the old table gets noticed.
+- Collected commands with the same arguments count once, and are sorted under each heading. Those
+  that were already invalid are listed, so that a mistake in the old table gets noticed.
 - A spelling counts at most once as a silent change and once as a failure, however many of its
   placements break.
 - A break that comes from another difference between the tables counts against every name that has

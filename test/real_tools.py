@@ -1,10 +1,13 @@
 #!/usr/bin/env python3
 # Checks reports against real tools. Each random table is compiled into an ordinary C program, which
 # uses getopt_long's default ordering and is started afresh for every command.
+import functools
 import os
 import random
+import re
 import shlex
 import subprocess
+from collections import namedtuple
 
 SOURCE = """
 #include <getopt.h>
@@ -51,35 +54,114 @@ def build_tool(path, rows, stops):
     subprocess.run(["cc", "-x", "c", "-o", path, "-"], input=source, text=True, check=True)
 
 
+@functools.cache
+def run_tool(tool, command):
+    """Returns whether the tool accepts the command, and its meaning or glibc's first message."""
+    argv = ["tool", *command]
+    run = subprocess.run(argv, executable=tool, capture_output=True, text=True, env={})
+    if run.returncode != 0:
+        return False, run.stderr.splitlines()[0].removeprefix("tool: ")
+    return True, ", ".join(run.stdout.splitlines()) or "no options or operands"
+
+
 def harm(new_tool, command):
-    before, after = (
-        subprocess.run([tool, *command], capture_output=True, env={}) for tool in ("./old", new_tool)
-    )
-    if before.returncode != 0:
+    before, after = run_tool("./old", command), run_tool(new_tool, command)
+    if not before[0] or after == before:
         return None
-    if after.returncode != 0:
-        return "failure"
-    return "silent" if after.stdout != before.stdout else None
+    return "silent" if after[0] else "failure"
 
 
-def reported_breaks(report, names):
-    """Yields a name, a harm, a command and whether it was collected, for each break shown."""
-    for line in report.splitlines():
-        if line.startswith("Commands that"):
-            kind = "silent" if "silently" in line else "failure"
-        elif line.startswith(("Collected commands", "Rank")):
-            return
-        elif line.startswith("  With "):
-            group = names if "any of" in line else [w[2:] for w in line[7:-1].split(" or ")]
-        elif line.startswith("    tool"):
-            command = tuple(shlex.split(line, comments=True)[1:])
-            yield from ((name, kind, command, line.endswith("# collected")) for name in group)
-        elif line.startswith("      also:"):
-            for similar in line.removeprefix("      also:").split(","):
-                yield from ((name, kind, tuple(shlex.split(similar)), False) for name in group)
+def generated(rows):
+    """Returns each command that README.md says is generated, with its spelling."""
+    spellings = {("FILE", "--"): "--"}
+    for _, _, whole, _ in rows:
+        is_long = whole.startswith("--")
+        for s in [whole[:end] for end in range(3, len(whole) + 1)] if is_long else [whole]:
+            joined = [(s + "=VALUE",)] if is_long else [(s + "VALUE",), (s + s[1],)]
+            for command in [(s,), (s, "VALUE"), *joined, ("FILE", s), ("FILE", s, "VALUE")]:
+                spellings[command] = s
+    return spellings
+
+
+ENTRY = r"    tool(.*?)(  # collected)?\n +before: (.*)\n +after:  (.*)\n(?: +also: +(.*)\n)?"
+Shown = namedtuple("Shown", "names kind command is_collected before after similar")
+
+
+def read_report(report, names):
+    """Returns the breaks that are shown, the commands called invalid, and the ranking's rows."""
+    _, silent, failures, *invalid, ranking = re.split(r"^[A-Z].*\n", report, flags=re.M)
+    assert report.startswith("Commands that silently change meaning"), report
+    shown = []
+    for kind, section in ("silent", silent), ("failure", failures):
+        for heading, body in re.findall(r"^  With (.*):\n((?:    .*\n)+)", section, re.M):
+            group = names if heading == "any of the names" else re.findall(r"--(\w+)", heading)
+            assert re.fullmatch(f"(?:{ENTRY})+", body), body
+            entries = re.findall(ENTRY, body)
+            collected = [words(line) for line, note, *_ in entries if note]
+            assert collected == sorted(collected), body
+            for line, note, before, after, also in entries:
+                similar = [words(other) for other in also.split(", ") if other]
+                shown.append(Shown(group, kind, words(line), bool(note), before, after, similar))
+    invalid = re.findall(r"    tool(.*)\n +before: (.*)\n", "".join(invalid))
+    rows = [re.split("  +", row) for row in ranking.splitlines()]
+    return shown, [(words(line), reason) for line, reason in invalid], rows
+
+
+def words(line):
+    return tuple(shlex.split(line))
+
+
+def unquoted(description):
+    return description.replace("'", "")
+
+
+def options_in(description):
+    return [part for part in description.split(", ") if not part.startswith("operand ")]
+
+
+def check_shown(one, tool):
+    """The tools really do what's shown, and what's listed after `also:` breaks in the same way."""
+    before, after = run_tool("./old", one.command)[1], run_tool(tool, one.command)[1]
+    assert (unquoted(one.before), unquoted(one.after)) == (unquoted(before), unquoted(after)), one
+    for command in one.command, *one.similar:
+        assert harm(tool, command) == one.kind, (one, command)
+        assert options_in(run_tool("./old", command)[1]) == options_in(before), (one, command)
+        if one.kind == "silent":
+            assert options_in(run_tool(tool, command)[1]) == options_in(after), (one, command)
+
+
+def check_name(name, shown, commands, spellings):
+    """Each break of this name is shown just once. Returns its damage, in README.md's order."""
+    tool, damage = f"./new-{name}", []
+    for kind in "silent", "failure":
+        own = [one for one in shown if name in one.names and one.kind == kind]
+        for one in own:
+            check_shown(one, tool)
+        broken = [command for command in commands if harm(tool, command) == kind]
+        assert sorted(one.command for one in own if one.is_collected) == broken, (name, kind)
+        harmed = {s for command, s in spellings.items() if harm(tool, command) == kind}
+        listed = [c for one in own if not one.is_collected for c in (one.command, *one.similar)]
+        assert sorted(spellings[command] for command in listed) == sorted(harmed), (name, kind)
+        damage += [len(broken), len(harmed)]
+    return damage
+
+
+def ranking_rows(damages):
+    def cell(commands, spellings):
+        parts = [f"{commands} collected"] if commands else []
+        parts += [f"{spellings} spelling" + "s" * (spellings > 1)] if spellings else []
+        return ", ".join(parts) or "none"
+
+    in_order = sorted(damages.values())
+    return [
+        [str(in_order.index(damage) + 1), f"--{name}", cell(*damage[:2]), cell(*damage[2:])]
+        for name, damage in sorted(damages.items(), key=lambda item: item[1])
+    ]
 
 
 def check(seed):
+    print("seed", seed)
+    run_tool.cache_clear()
     rng = random.Random(seed)
     old = [random_row(rng, spelling) for spelling in rng.sample(SPELLINGS, 4)]
     new = [row if rng.random() < 0.85 else random_row(rng, row[2]) for row in old]
@@ -103,16 +185,15 @@ def check(seed):
         [os.environ["PROGRAM"], "old.txt", "new.txt", *names, "--commands", "commands.txt"],
         capture_output=True, text=True, env={**os.environ, "POSIXLY_CORRECT": "1"},
     )
-    reported = set(reported_breaks(run.stdout, names))
-    has_safe_name = set(names) != {name for name, *_ in reported}
-    assert (run.returncode, run.stderr) == (0 if has_safe_name else 1, ""), (seed, run)
-    for name, kind, command, _ in reported:
-        assert harm(f"./new-{name}", command) == kind, (seed, name, command)
-    for name in names:
-        for command in commands:
-            kind = harm(f"./new-{name}", command)
-            assert kind is None or (name, kind, command, True) in reported, (seed, name, command)
-    return {(kind, is_collected) for _, kind, _, is_collected in reported}
+    shown, invalid, rows = read_report(run.stdout, names)
+    distinct = sorted(set(commands))
+    damages = {name: check_name(name, shown, distinct, generated(old)) for name in names}
+    assert rows == ranking_rows(damages), (rows, damages)
+    before = [(command, *run_tool("./old", command)) for command in distinct]
+    assert invalid == [(command, reason) for command, works, reason in before if not works], invalid
+    has_safe_name = not all(any(damage) for damage in damages.values())
+    assert (run.returncode, run.stderr) == (0 if has_safe_name else 1, ""), run
+    return {(one.kind, one.is_collected) for one in shown}
 
 
 kinds_seen = set().union(*(check(seed) for seed in range(30)))
