@@ -34,7 +34,13 @@ pub fn Problem.message(self) -> Text {
 
 pub data BadLine { number: Int, problem: Problem }
 
+spec fn Table.has_no_repeats(self) -> Bool {
+  @longs.all_distinct(long => long.name) and @shorts.all_distinct(short => short.letter)
+}
+
 pub fn parse(text: Str) -> Table {
+  claim if succeeds { result.has_no_repeats() }
+
   var parsed = Table {}
   for index, line in text.lines() {
     words = line.words().list()
@@ -89,6 +95,18 @@ pub fn Table.has_placeholder(self) -> Bool { @longs.any(long => long.name.contai
 
 // Returns the table with `candidate` in place of each placeholder.
 pub fn Table.with_name(self, candidate: Str) -> Table {
+  claim if succeeds { result.longs.all_distinct(long => long.name) }
+
+  // Nothing changes but the placeholders.
+  claim if succeeds {
+    result == Table { ..self, longs: result.longs }
+      and result.longs.size == @longs.size
+      and every at, long in @longs {
+        result.longs[at] == Long { ..long, name: result.longs[at].name }
+          and result.longs[at].name == long.name.replace("?", candidate)
+      }
+  }
+
   if candidate.is_empty() or candidate.contains(placeholder) {
     fail Problem.bad_spelling("--{candidate}")
   }

@@ -26,6 +26,16 @@ expect parse("\na maybe --a") fails BadLine { number: 2, problem: :bad_argument(
 expect parse("a none --a\nb none --a") fails BadLine { number: 2, problem: :repeated("--a") }
 expect parse("a none -a -a") fails BadLine { number: 1, problem: :repeated("-a") }
 
+test "a spelling can't be repeated, whatever else its line says" {
+  spelling = each("-a", "--a")
+  expect parse(
+    "a none {spelling}\n{each("a", "b")} {each("none", "required")} {spelling}"
+  ) fails BadLine { number: 2, problem: :repeated(_) }
+}
+
+// Some editors write these. If the mark became part of the first meaning, it would seem to change.
+expect parse("\u{feff}a none --a\r\nb none -b\r\n") == parse("a none --a\nb none -b")
+
 test "a line needs a spelling" {
   expect parse(each("a", "a none", "a none val=0", "a none # --a")) fails BadLine {
     number: 1,
@@ -34,7 +44,7 @@ test "a line needs a spelling" {
 }
 
 test "a spelling that getopt_long couldn't match is refused" {
-  spelling = each("a", "-", "--", "-ab", "-:", "-;", "-é", "-\0", "--a=b", "--a\0b")
+  spelling = each("a", "-", "--", "-ab", "-:", "-;", "-é", "-\0", "--a=b", "--a\0b", "--a\u{1b}")
   expect parse("a none {spelling}") fails BadLine { problem: :bad_spelling(_), .. }
 }
 
@@ -47,6 +57,13 @@ test "a candidate takes the place of each placeholder" {
   expect proposed.has_placeholder()
   expect proposed.with_name("x") == parse("on none --x\nhelp none -? --help\noff none --no-x")
   expect not proposed.with_name("x").has_placeholder()
+}
+
+test "a name changes nothing else in the table" {
+  proposed = parse("stop-at-operand\nold required -o --old val=0\nnew optional --?-or-? val=0")
+  expect proposed.has_placeholder()
+  expect proposed.with_name("x")
+    == parse("stop-at-operand\nold required -o --old val=0\nnew optional --x-or-x val=0")
 }
 
 test "a candidate has to be a name that's free" {
