@@ -47,6 +47,17 @@ fn read_commands(file: cli.File) -> List<Command> {
 
 // A table with no placeholder is the only candidate.
 fn candidates(proposed: Table, names: [Text]) -> List<Candidate> {
+  // Every name is tried, in a table that has that name.
+  claim if succeeds {
+    every given in names {
+      any candidate in result {
+        candidate.label == "--{given.trim_prefix("--")}"
+          and proposed.with_name(given.trim_prefix("--")) returns named
+          and candidate.named_table == named
+      }
+    }
+  }
+
   if not proposed.has_placeholder() {
     if names.is_empty() {
       return [Candidate { label: "the proposed table", named_table: proposed }]
@@ -86,11 +97,13 @@ fn judge(baseline: Baseline, to_try: [Candidate]) -> List<Verdict> {
       and every at, verdict in result { is_verdict_on(to_try[at], verdict) }
   }
 
-  claim if succeeds { meanings.interpret never failed }
+  claim if succeeds {
+    meanings.interpret never failed and meanings.outcomes never failed
+  }
 
   var verdicts = List<Verdict>()
   for at, candidate in to_try {
-    invariant meanings.interpret never failed
+    invariant meanings.interpret never failed and meanings.outcomes never failed
     invariant verdicts.size == at
       and every done, verdict in verdicts { is_verdict_on(to_try[done], verdict) }
 
@@ -105,6 +118,7 @@ fn run(arguments: Arguments) -> Bool {
   // There's no report once an answer from the C code has been refused.
   claim before io.write_stdout(_) { not meanings.interpret failed _ }
   claim before io.write_stdout(_) { not meanings.outcomes failed _ }
+  claim if meanings.outcomes failed _ { fails WrongAnswer }
 
   // Every collected command and every candidate is tried, and what's printed is the report on them.
   claim before Baseline.new(_, tried) {
@@ -119,8 +133,9 @@ fn run(arguments: Arguments) -> Bool {
     any judge returned all { verdicts == all }
   }
 
-  claim before report.write(_, ranked, _) {
-    any ranking.rank returned all { ranked == all }
+  claim before report.write(_, ranked, invalid) {
+    (any ranking.rank returned all { ranked == all })
+      and any Baseline.already_invalid returned all { invalid == all }
   }
 
   claim if succeeds {

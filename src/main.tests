@@ -32,6 +32,53 @@ test "a name may have its dashes, and is only tried once" {
   expect Stdout.out.ends_with("Failures\n1     --version  none            3 spellings\n")
 }
 
+test "names that tie are listed in the order they were given in" {
+  expect flagcheck("old new b c --tool t a") == 0
+  expect Stdout.out.ends_with("""
+    1     --b   none            none
+    1     --c   none            none
+    1     --a   none            none
+
+    """)
+}
+
+test "a report has the tool's name, and tells capitals apart" {
+  Fs.files["old"] = copy "Out required -O --Out\nout none -o --out\n".bytes
+  Fs.files["new"] = copy "Out required -O --Out\nout none -o --out\nnew none --?\n".bytes
+  Fs.files["commands"] = copy "./backup --Ou 'A b' -o\nbackup --ou\nbackup -O\n".bytes
+  expect flagcheck("old new Ou -c commands --tool backup") == 1
+  expect Stdout.out == """
+    Commands that silently change meaning
+
+      With --Ou:
+        backup --Ou 'A b' -o  # collected
+          before: Out='A b', out
+          after:  new, out, operand 'A b'
+        backup --Ou VALUE
+          before: Out=VALUE
+          after:  new, operand VALUE
+
+    Commands that now fail
+
+      With --Ou:
+        backup --Ou=VALUE
+          before: Out=VALUE
+          after:  option '--Ou' doesn't allow an argument
+        backup --O VALUE
+          before: Out=VALUE
+          after:  option '--O' is ambiguous; possibilities: '--Out' '--Ou'
+
+    Collected commands that were already invalid, and don't count
+
+        backup -O
+          before: option requires an argument -- 'O'
+
+    Rank  Name  Silent changes           Failures
+    1     --Ou  1 collected, 1 spelling  2 spellings
+
+    """
+}
+
 test "two finished tables are compared without names" {
   expect flagcheck("old old") == 0
   expect Stdout.out.ends_with("1     the proposed table  none            none\n")
