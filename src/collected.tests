@@ -31,6 +31,14 @@ test "a line with more than one command, or a redirection, is refused" {
   expect parse(line) fails BadLine { number: 1, problem: :shell_syntax }
 }
 
+test "each operator is refused by itself, unless it's quoted or in a comment" {
+  operator = each("|", "&", ";", "<", ">", "(", ")", "`")
+  expect parse("t a{operator}b") fails BadLine { number: 1, problem: :shell_syntax }
+  expect parse("t '{operator}'{each(" ", "\t")}# {operator}") == [[operator]]
+}
+
+expect parse("\u{feff}# t --a\r\nt --b\r\n") == [["--b"]]
+
 test "a quoted operator is part of its word" {
   expect parse(each(`t 'a|b'`, `t "a|b"`, `t a\|b`, `t $'a|b'`, `t a\|b # c | d`)) == [["a|b"]]
   expect parse(each(`t $'\'|'`, `t "'|"`)) == [["'|"]]

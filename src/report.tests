@@ -84,6 +84,15 @@ test "names don't share a rank if only their collected failures differ" {
       """)
 }
 
+test "a heading names just the candidates that cause what's under it" {
+  old_text = "all none --all\n"
+  expect report_on(old_text, "new none --?", ["b"], []).contains("\n  With --b:\n")
+
+  // With --all gone, its abbreviations fail alike under every name but --a.
+  expect report_on(old_text, "new none --?", ["b", "c", "d", "e", "a"], [])
+    .contains("\n  With --b or --c or --d or --e:\n")
+}
+
 expect command_line("my tool", []) == "'my tool'"
 expect describe(:works(Meaning {})) == "no options or operands"
 expect not describe(:rejected("unrecognized option '--\u{1b}[2J'")).has('\u{1b}')
