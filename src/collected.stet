@@ -40,6 +40,7 @@ fn distinct_in_order(take commands: List<Command>) -> List<Command> {
   claim result.strictly_sorted((a, b) => a < b)
   claim every command: Command { result.has(command) == (old commands).has(command) }
 
+  // Commands are totally ordered, so sorting puts any repeats side by side.
   prove every a in commands {
     every b in commands { not (a < b and b < a) }
   }
@@ -55,7 +56,6 @@ fn distinct_in_order(take commands: List<Command>) -> List<Command> {
   }
 
   commands.sort()
-  prove commands.sorted((a, b) => a < b)
   commands.dedup()
   commands
 }

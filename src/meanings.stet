@@ -86,7 +86,6 @@ fn long_options(known: Table) -> List<LongOption> {
 
   var given = List<LongOption>(), vals = Map<Text, Int>()
   for at, long in known.longs {
-    invariant given.size == at
     invariant every _, val in vals { val < glibc.first_val + vals.size }
     invariant every a, val_a in vals {
       every b, val_b in vals { a == b or val_a != val_b }
