@@ -61,19 +61,34 @@ commands that fail, and then spellings that do.
 
 ## What's proved, and what's tested
 
-Proved, for whatever the C code answers:
-- Given each command's outcome under both tables, the breaks that are found are exactly the commands
-  that worked before and now have another outcome. So one that was already invalid is never a break.
-- An accepted command with an index or a letter outside the table is always refused, and no report
-  is printed after that.
-- Ranking keeps every name. It never puts one with a silent change above one that has none, and if
-  any name breaks nothing, the first one doesn't.
+The proofs begin once the files have been read into tables and commands, and hold for whatever the
+C code answers. They follow each break from there to the text that's printed.
+
+- **What's tried.** Every name is tried, and only the placeholders of its table change. Every
+  collected command is tried, and so is every letter and abbreviation, in each placement. The words
+  that make up a placement are only tested.
+- **What a command means.** glibc is given the table's options at their own indexes. A meaning is
+  exactly the options, values and operands that it returned, in order and with any repeats.
+- **What breaks.** The breaks are exactly the commands that worked before and now have another
+  outcome. So one that was already invalid is never a break.
+- **Wrong answers.** An index or a letter outside the table, or the wrong number of answers, ends
+  the run with exit code 3 and no report. No other answer is refused. The explanation is only tested.
+- **Condensing.** Each collected command and each spelling that counts against a name has an entry
+  with that name, or is in one's `also:`. A name only gets entries that are true of it. What's in an
+  `also:` was read as the same options before, and now becomes the same options or fails too.
+- **Ranking.** The four counts are exact, and names are in the order described above. Two share a
+  rank only if all four are equal, and then stay in the order they were given in.
+- **The report.** Silent changes come first, then failures, and no entry is left out. The exit code
+  is 0 only if some name breaks nothing, or for `--help`. How an entry, a heading or a count is
+  written out is only tested.
+- **Order.** Reordering or repeating the collected lines gives the same list of commands to try.
+  That each parse starts fresh is up to the C code, and is only tested.
 - Apart from a few explicit panics, the program's own Stet code never indexes out of range.
 
 Only tested:
-- The C wrapper, including that each parse starts fresh, and that reordering the collected commands
-  doesn't change a byte of the report.
-- Reading the files, looking up meanings, the exact counts and the order that they give, condensing
-  and printing. One script checks the reports for random tables against real compiled tools.
+- The C wrapper, and that reordering the collected commands doesn't change a byte of the report.
+- Reading a line of a table or splitting a command, and which file is used for which table.
 - That generation is enough: in small random tables, whenever any command of up to two words breaks,
   a generated one does too.
+- That the report is true of real tools. test/real_tools.py compiles random tables into C programs,
+  and checks each command, meaning, count and rank against them.
