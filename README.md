@@ -72,7 +72,8 @@ C code answers. They follow each break from there to the text that's printed.
 - **What breaks.** The breaks are exactly the commands that worked before and now have another
   outcome. So one that was already invalid is never a break.
 - **Wrong answers.** An index or a letter outside the table, or the wrong number of answers, ends
-  the run with exit code 3 and no report. No other answer is refused. The explanation is only tested.
+  the run with exit code 3 and no report. No other answer is refused. The explanation is only
+  tested.
 - **Condensing.** Each collected command and each spelling that counts against a name has an entry
   with that name, or is in one's `also:`. A name only gets entries that are true of it. What's in an
   `also:` was read as the same options before, and now becomes the same options or fails too.
