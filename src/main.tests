@@ -139,6 +139,13 @@ test "a wrong command line isn't taken for a verdict" {
   expect Stdout.out == ""
 }
 
+test "a second file of commands can't push out the first" {
+  Fs.files["nightly"] = copy "tool --ver\n".bytes
+  Fs.files["weekly"] = copy "tool -v\n".bytes
+  expect flagcheck("old new version -c nightly {each("-c", "--commands")} weekly") == 2
+  expect Stdout.out == "" and Log.lines == ["flagcheck: --commands was given twice (see --help)"]
+}
+
 table Sample | line: Str {
   breaks     | "tool --ver"
   works      | "tool -vv a"
