@@ -19,6 +19,7 @@
   `W;`. So `-:` and `-;` can't be options.
 - Candidates are long names. One that's already in the proposed table stops the run with exit code
   2, as does a spelling that's in a table twice. A candidate that's given twice is tried once.
+- `--commands` or `--tool` given twice stops the run with exit code 2.
 - Names that tie share a rank, and stay in the order they were given in.
 - Collected commands with the same arguments count once, and are sorted under each heading. Those
   that were already invalid are listed, so that a mistake in the old table gets noticed.

@@ -166,7 +166,10 @@ fn main() -> u8 {
   claim (result == 0) == (run returned true or cli.report returned 0)
   claim if meanings.outcomes failed _ { result == 3 }
 
-  arguments = cli.read<Arguments>("flagcheck") catch e { return cli.report(e) }
+  arguments = cli.read<Arguments>("flagcheck", reject_repeats: true) catch e {
+    return cli.report(e)
+  }
+
   has_safe_name = run(arguments) catch e {
     return match e {
       BadInput(bad) => io.report(2, "flagcheck: {system.unquoted_line(bad.message)}")
