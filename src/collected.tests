@@ -45,6 +45,12 @@ test "a quoted operator is part of its word" {
   expect parse(`t "\"|"`) == [[`"|`]]
 }
 
+test "quotes, spaces and # inside an expansion don't cut it short" {
+  expect parse(`t --out "$(date -d "1 day ago" +%F).tar" --ver`)
+    == [["--out", `$(date -d "1 day ago" +%F).tar`, "--ver"]]
+  expect parse(`t --out ${name%% #*} --ver`) == [["--out", `${name%% #*}`, "--ver"]]
+}
+
 test "any quoted words are read back" (words: List<Word>) {
   command: Command = words.filter(word => not word.has('\n'))
   expect parse("tool {command.map(word => shlex.quote(word)).join(" ")}") == [command]
