@@ -55,3 +55,78 @@ test "any quoted words are read back" (words: List<Word>) {
   command: Command = words.filter(word => not word.has('\n'))
   expect parse("tool {command.map(word => shlex.quote(word)).join(" ")}") == [command]
 }
+
+// The parts of a word, nested as in a shell's grammar.
+type Part =
+  | letter
+  | escaped(Special)
+  | single_quoted(Special)
+  | double_quoted(List<Quoted>)
+  | expansion(Expansion)
+
+type Quoted = plain(Special) | expansion(Expansion) | command(List<Part>) | backquotes(Special)
+type Expansion = process_id | with_default(List<Part>)
+
+table Special | text: Str {
+  space       | " -x"
+  comment     | " #"
+  pipe        | "|"
+  opening     | "("
+  closing     | ")"
+  brace       | `}`
+  accent      | "é"
+}
+
+// How a part is written, and what should be read: it loses its quotes, but not those in expansions.
+data Sample { written: Text, read_as: Text }
+
+fn unchanged(text: Str) -> Sample { Sample { written: text, read_as: text } }
+
+fn joined(samples: [Sample]) -> Sample {
+  Sample {
+    written: samples.map(sample => sample.written).join(""),
+    read_as: samples.map(sample => sample.read_as).join(""),
+  }
+}
+
+fn spaced(parts: [Part]) -> Text { parts.map(part => part.sample().written).join(" ") }
+
+fn Part.sample(self) -> Sample {
+  match self {
+    :letter => unchanged("a")
+    :escaped(special) => Sample { written: "\\{special.text}", read_as: special.text }
+    :single_quoted(special) => Sample { written: "'\"{special.text}'", read_as: "\"{special.text}" }
+    :double_quoted(inside) => {
+      sample = joined(inside.map(quoted => quoted.sample()))
+      Sample { ..sample, written: "\"{sample.written}\"" }
+    }
+    :expansion(expansion) => expansion.sample()
+  }
+}
+
+fn Quoted.sample(self) -> Sample {
+  match self {
+    :plain(special) => unchanged(special.text)
+    :expansion(expansion) => expansion.sample()
+    :command(parts) => unchanged("$(echo $((1 + (2))) | (cat; echo) && echo {spaced(parts)})")
+    :backquotes(special) => unchanged("`echo \"{special.text}\" \\`true\\``")
+  }
+}
+
+fn Expansion.sample(self) -> Sample {
+  match self {
+    :process_id => unchanged("$$")
+    :with_default(parts) => unchanged(`${x:- #` + spaced(parts) + `}`)
+  }
+}
+
+test "a line is split where a shell would, however its quotes and expansions nest" (
+  words: List<(Part, List<Part>)>,
+) {
+  samples = words.map(((first, rest)) => joined(([first] + rest).map(part => part.sample())))
+  line = "t {samples.map(sample => sample.written).join(" ")}"
+  command: Command = samples.map(sample => Word(sample.read_as))
+  expect parse(line) == [command]
+  expect parse("{line} # it's | \"$(") == [command]
+  expect parse("{line} | sort -r") fails BadLine { number: 1, problem: :shell_syntax }
+}
