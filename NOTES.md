@@ -23,6 +23,8 @@
 - Names that tie share a rank, and stay in the order they were given in.
 - Collected commands with the same arguments count once, and are sorted under each heading. Those
   that were already invalid are listed, so that a mistake in the old table gets noticed.
+- In a collected command, `${...}`, and `$(...)` or backquotes within double quotes, stay in one word
+  as they were written, whatever is inside. One that's left open stops the run with exit code 2.
 - A spelling counts at most once as a silent change and once as a failure, however many of its
   placements break.
 - A break that comes from another difference between the tables counts against every name that has

@@ -4,6 +4,7 @@ import ./glibc { Command, Word }
 
 pub table Problem | message: Str {
   open_quote      | "a quote is left open, or the line ends with a backslash"
+  open_expansion  | "a $\{ $( or ` is left open"
   shell_syntax    | "there's an unquoted | & ; < > ( ) or `, so keep only the tool's own words"
   no_program      | "a command has to begin with the tool's name"
   zero_byte       | "a command can't have a zero byte"
@@ -75,41 +76,81 @@ pub proof fn order_is_ignored(a: Str, b: Str) {
 
 // Returns none for a blank line or a comment.
 fn parse_line(line: Str) -> Command? {
-  words = shlex.split(line, skip_comments: true) else fail Problem.open_quote
+  words = shlex.split(prepare_for_shlex(line)) else fail Problem.open_quote
   program = try words.first()
   if program.starts_with("-") or program.has('=') { fail Problem.no_program }
-  if has_shell_syntax(line) { fail Problem.shell_syntax }
   words[1..].map(word => Word.of(word) else fail Problem.zero_byte)
 }
 
-type Quoting = unquoted | single | double | dollar_single
+// What a character of a line can be inside.
+table Enclosure | closer: Char | is_expansion: Bool {
+  single        | '\''         | false
+  dollar_single | '\''         | false
+  double        | '"'          | false
+  braces        | '}'          | true
+  parentheses   | ')'          | true
+  backquotes    | '`'          | true
+}
 
-// shlex takes `tool | sort -r` for one command. If that were let through, sort's option could make
-// the command look already invalid, and hide a break.
-fn has_shell_syntax(line: Str) -> Bool {
-  var quoting = Quoting.unquoted, is_escaped = false
+// Returns the enclosure that `c` begins, if any. `inside` is the innermost one that's open.
+fn opened_by(c: Char, inside: Enclosure?, is_after_dollar: Bool) -> Enclosure? {
+  if inside is some(:single | :dollar_single | :backquotes) { return none }
 
-  // The byte before this one, unless it was escaped.
-  var previous: u8? = ' '
-  for byte in line.bytes {
-    if is_escaped {
+  is_in_double = inside is some(:double)
+  match c {
+    '{' if is_after_dollar => :braces
+    '(' if is_after_dollar or inside is some(:parentheses) => :parentheses
+    '`' => :backquotes
+    '\'' if not is_in_double => if is_after_dollar { :dollar_single } else { :single }
+    '"' if not is_in_double => :double
+    else => none
+  }
+}
+
+// shlex only knows about quotes. So this drops the comment, and escapes what's inside an expansion,
+// which then stays in its word as it was written. It refuses `tool | sort -r`, where sort's option
+// could make the command look already invalid, and hide a break.
+fn prepare_for_shlex(line: Str) -> Text {
+  var prepared = "", open = List<Enclosure>(), is_escaped = false
+
+  // The character before this one, unless it was escaped.
+  var previous: Char? = ' '
+  for c in line.chars {
+    if open.is_empty() and not is_escaped {
+      if c == '#' and previous is some(' ' | '\t') { break }
+      if c is '|' | '&' | ';' | '<' | '>' | '(' | ')' | '`' { fail Problem.shell_syntax }
+    }
+
+    inside = open.last()
+
+    // The second half of $$ doesn't begin anything.
+    ends_process_id = c == '$' and previous == '$' and inside is not some(:single | :dollar_single)
+    needs_escape = match open {
+      [:double, _, ..] => c is '"' | '\\'
+      [first, ..] if first.is_expansion => true
+      else => ends_process_id
+    }
+
+    if needs_escape { prepared.push('\\') }
+    prepared.push_char(c)
+
+    if is_escaped or ends_process_id {
       is_escaped = false
       previous = none
       continue
     }
 
-    match (quoting, byte) {
-      (:single | :dollar_single, '\'') | (:double, '"') => quoting = :unquoted
-      (:unquoted | :double | :dollar_single, '\\') => is_escaped = true
-      (:unquoted, '\'') => quoting = if previous == '$' { :dollar_single } else { :single }
-      (:unquoted, '"') => quoting = :double
-      (:unquoted, '#') if previous is some(' ' | '\t') => return false
-      (:unquoted, '|' | '&' | ';' | '<' | '>' | '(' | ')' | '`') => return true
-      else => {}
+    if c == inside?.closer {
+      _ = open.pop()
+    } else if opened_by(c, inside, previous == '$') is some(enclosure) {
+      open.push(enclosure)
+    } else {
+      is_escaped = c == '\\' and inside is not some(:single)
     }
 
-    previous = byte
+    previous = c
   }
 
-  false
+  if open.any(enclosure => enclosure.is_expansion) { fail Problem.open_expansion }
+  prepared
 }

@@ -51,6 +51,11 @@ test "quotes, spaces and # inside an expansion don't cut it short" {
   expect parse(`t --out ${name%% #*} --ver`) == [["--out", `${name%% #*}`, "--ver"]]
 }
 
+test "an expansion that's left open is refused" {
+  line = each(`t ${a --ver`, `t "$(a" --ver`, `t "$(a "b)"`, "t \"`a\" --ver")
+  expect parse(line) fails BadLine { number: 1, problem: :open_expansion }
+}
+
 test "any quoted words are read back" (words: List<Word>) {
   command: Command = words.filter(word => not word.has('\n'))
   expect parse("tool {command.map(word => shlex.quote(word)).join(" ")}") == [command]
