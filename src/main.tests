@@ -146,6 +146,20 @@ test "a second file of commands can't push out the first" {
   expect Stdout.out == "" and Log.lines == ["flagcheck: --commands was given twice (see --help)"]
 }
 
+test "a file whose lines end with a lone CR isn't taken for one comment" {
+  Fs.files["old"] = copy "# The options\rverbose none -v --verbose\r".bytes
+  expect flagcheck("old new ver") == 2
+
+  Fs.files["old"] = copy "verbose none -v --verbose\n".bytes
+  Fs.files["commands"] = copy "# Nightly\rtool --ver\r".bytes
+  expect flagcheck("old new ver -c commands") == 2
+}
+
+test "a byte order mark where two files were joined isn't part of a meaning" {
+  Fs.files["new"] = copy "version none --?\n\u{feff}verbose none -v --verbose\n".bytes
+  expect flagcheck("old new about") == 0
+}
+
 table Sample | line: Str {
   breaks     | "tool --ver"
   works      | "tool -vv a"
