@@ -1,3 +1,5 @@
+import ./editors
+
 test "commands are split as a shell would, without the tool's name" {
   text = """
     # From the nightly job
@@ -134,4 +136,15 @@ test "a line is split where a shell would, however its quotes and expansions nes
   expect parse(line) == [command]
   expect parse("{line} # it's | \"$(") == [command]
   expect parse("{line} | sort -r") fails BadLine { number: 1, problem: :shell_syntax }
+}
+
+test "whichever editors wrote the commands, they're read in full or refused" (
+  lines: List<editors.Line>,
+) {
+  text = editors.file_of(lines, at => "t --n{at}")
+  if editors.first_lone_cr(lines) is some(at) {
+    expect parse(text) fails BadLine { number, .. } and number == at + 1
+  } else {
+    expect parse(text) == parse(editors.file_of(editors.plainly(lines), at => "t --n{at}"))
+  }
 }

@@ -1,3 +1,5 @@
+import ./editors
+
 test "a table has a line for each meaning" {
   text = """
     # A comment, and a blank line.
@@ -71,4 +73,13 @@ test "a candidate has to be a name that's free" {
   expect proposed.with_name("help") fails :repeated("--help")
   expect proposed.with_name("wait") fails :repeated("--no-wait")
   expect proposed.with_name(each("", "?", "a b", "a=b", "a\0")) fails :bad_spelling(_)
+}
+
+test "whichever editors wrote a table, it's read in full or refused" (lines: List<editors.Line>) {
+  text = editors.file_of(lines, at => "m{at} none --n{at}")
+  if editors.first_lone_cr(lines) is some(at) {
+    expect parse(text) fails BadLine { number, .. } and number == at + 1
+  } else {
+    expect parse(text) == parse(editors.file_of(editors.plainly(lines), at => "m{at} none --n{at}"))
+  }
 }
