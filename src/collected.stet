@@ -7,6 +7,7 @@ pub table Problem | message: Str {
   open_expansion  | "a $\{ $( or ` is left open"
   shell_syntax    | "there's an unquoted | & ; < > ( ) or `, so keep only the tool's own words"
   no_program      | "a command has to begin with the tool's name"
+  lone_cr         | "a line has to end with LF or CR LF, but there's a CR by itself"
   zero_byte       | "a command can't have a zero byte"
 }
 
@@ -76,7 +77,8 @@ pub proof fn order_is_ignored(a: Str, b: Str) {
 
 // Returns none for a blank line or a comment.
 fn parse_line(line: Str) -> Command? {
-  words = shlex.split(prepare_for_shlex(line)) else fail Problem.open_quote
+  // Any line can have a byte order mark, since files may have been joined.
+  words = shlex.split(prepare_for_shlex(line.trim_prefix("\u{feff}"))) else fail Problem.open_quote
   program = try words.first()
   if program.starts_with("-") or program.has('=') { fail Problem.no_program }
   words[1..].map(word => Word.of(word) else fail Problem.zero_byte)
@@ -111,13 +113,15 @@ fn opened_by(c: Char, inside: Enclosure?, is_after_dollar: Bool) -> Enclosure? {
 // which then stays in its word as it was written. It refuses `tool | sort -r`, where sort's option
 // could make the command look already invalid, and hide a break.
 fn prepare_for_shlex(line: Str) -> Text {
-  var prepared = "", open = List<Enclosure>(), is_escaped = false
+  var prepared = "", open = List<Enclosure>(), is_escaped = false, is_comment = false
 
   // The character before this one, unless it was escaped.
   var previous: Char? = ' '
   for c in line.chars {
+    if open.is_empty() and c == '\r' { fail Problem.lone_cr }
     if open.is_empty() and not is_escaped {
-      if c == '#' and previous is some(' ' | '\t') { break }
+      if c == '#' and previous is some(' ' | '\t') { is_comment = true }
+      if is_comment { continue }
       if c is '|' | '&' | ';' | '<' | '>' | '(' | ')' | '`' { fail Problem.shell_syntax }
     }
 

@@ -21,7 +21,7 @@ pub type Letter = u8 where '!' <= it <= '~' and it != ':' and it != ';' and it !
 
 pub data Table { longs: List<Long> = [], shorts: List<Short> = [], stops_at_operand: Bool = false }
 
-pub type Problem = incomplete | bad_argument(Text) | bad_spelling(Text) | repeated(Text)
+pub type Problem = incomplete | bad_argument(Text) | bad_spelling(Text) | repeated(Text) | lone_cr
 
 pub fn Problem.message(self) -> Text {
   match self {
@@ -29,6 +29,7 @@ pub fn Problem.message(self) -> Text {
     :bad_argument(word) => "expected none, required or optional, but found {word}"
     :bad_spelling(word) => "{word} can't be an option"
     :repeated(spelling) => "{spelling} is in the table already"
+    :lone_cr => "a line has to end with LF or CR LF, but there's a CR by itself"
   }
 }
 
@@ -43,12 +44,19 @@ pub fn parse(text: Str) -> Table {
 
   var parsed = Table {}
   for index, line in text.lines() {
-    words = line.words().list()
-    comment = words.find_where(word => word.starts_with("#")) else words.size
-    parsed.add_line(words[..comment]) catch problem { fail BadLine { number: index + 1, problem } }
+    parsed.add_line(words_of(line)) catch problem { fail BadLine { number: index + 1, problem } }
   }
 
   parsed
+}
+
+// Leaves out a comment. Any line can have a byte order mark, since files may have been joined.
+fn words_of(line: Str) -> List<Str> {
+  if line.has('\r') { fail Problem.lone_cr }
+
+  var words = line.trim_prefix("\u{feff}").words().list()
+  if words.find_where(word => word.starts_with("#")) is some(comment) { words.truncate(comment) }
+  words
 }
 
 fn Table.add_line(edit self, words: [Str]) {
