@@ -29,6 +29,11 @@ test "a name that shares a val takes abbreviations silently, if it's listed firs
   expect harm_to("--ver", old_text, old_text + added) is none
 }
 
+test "val=0 isn't shared with an option whose meaning is 0" {
+  old_text = "0 none -0 --null\n"
+  expect harm_to("--nu", old_text, old_text + "number none --number val=0") == :failure
+}
+
 test "moving an option to another index, or giving it an alias, breaks nothing" {
   new_text = each("all none --all\n" + verbose, "verbose none --verbosity --verbose -v")
   expect Baseline(options.parse(verbose), []).breaks(options.parse(new_text)).is_empty()
