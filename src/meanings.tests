@@ -39,6 +39,19 @@ test "names are ambiguous only if their val or argument differs" {
   expect outcome("b none --colour val=0\na none --color val=0", "--col") == only("b")
 }
 
+// What a line of a table says. Meanings and vals are drawn from the same two words.
+data Naming { meaning: Bool, val: Bool? }
+
+fn Naming.line(self, spelling: Str) -> Text {
+  val = if @val is some(word) { "val={word}" } else { "" }
+  "{@meaning} none {spelling} {val}\n"
+}
+
+test "names share a val if both lines give it, or else mean the same" (a: Naming, b: Naming) {
+  is_shared = a.val == b.val and (a.val is not none or a.meaning == b.meaning)
+  expect (outcome(a.line("--color") + b.line("--colour"), "--col") is :works(_)) == is_shared
+}
+
 test "a first letter of + isn't taken for a mode" {
   expect outcome("more none -+", "-+") == only("more")
 }
