@@ -22,6 +22,7 @@
 - `--commands` or `--tool` given twice stops the run with exit code 2.
 - Files are UTF-8, and their lines end with LF or CR LF. Any other CR stops the run with exit code 2,
   unless it's quoted in a command. A byte order mark at the start of a line is ignored.
+- A line with `val=` never shares its `val` with a line that has none, even if they mean the same.
 - Names that tie share a rank, and stay in the order they were given in.
 - Collected commands with the same arguments count once, and are sorted under each heading. Those
   that were already invalid are listed, so that a mistake in the old table gets noticed.

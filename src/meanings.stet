@@ -84,7 +84,7 @@ spec fn are_long_options_of(known: Table, given: [LongOption]) -> Bool {
 fn long_options(known: Table) -> List<LongOption> {
   claim are_long_options_of(known, result)
 
-  var given = List<LongOption>(), vals = Map<Text, Int>()
+  var given = List<LongOption>(), vals = Map<options.Val, Int>()
   for at, long in known.longs {
     invariant every _, val in vals { val < glibc.first_val + vals.size }
     invariant every a, val_a in vals {

@@ -10,9 +10,11 @@ pub table Argument | word: Str  | has_arg: i32 | colons: Str {
   optional         | "optional" | 2            | "::"
 }
 
+// Stands for what getopt_long returns, which decides which names are ambiguous.
+pub type Val = given(Text) | of_meaning(Text)
+
 // `meaning` says what the tool does for an option, and is all that ties two tables together.
-// `val` stands for what getopt_long returns. It decides which names are ambiguous.
-pub data Long { name: Word, argument: Argument, meaning: Text, val: Text }
+pub data Long { name: Word, argument: Argument, meaning: Text, val: Val }
 pub data Short { letter: Letter, argument: Argument, meaning: Text }
 
 // In an optstring, a colon marks an argument, and a semicolon makes -W introduce long options. A
@@ -69,13 +71,14 @@ fn Table.add_line(edit self, words: [Str]) {
       given_val = words[words.size - 1].strip_prefix("val=")
       spellings = if given_val is none { words[2..] } else { words[2..words.size - 1] }
       if spellings.is_empty() { fail Problem.incomplete }
-      for spelling in spellings { @add(spelling, argument, meaning, given_val else meaning) }
+      val: Val = if given_val is some(word) { :given(word) } else { :of_meaning(meaning) }
+      for spelling in spellings { @add(spelling, argument, meaning, val) }
     }
     else => fail Problem.incomplete
   }
 }
 
-fn Table.add(edit self, spelling: Str, argument: Argument, meaning: Str, val: Str) {
+fn Table.add(edit self, spelling: Str, argument: Argument, meaning: Str, val: Val) {
   if spelling.strip_prefix("--") is some(name) {
     @add_long(Long { name: long_name(name), argument, meaning, val })
     return

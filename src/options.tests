@@ -11,9 +11,9 @@ test "a table has a line for each meaning" {
     """
   expect parse(text) == Table {
     longs: [
-      Long { name: "output", argument: :required, meaning: "output", val: "output" },
-      Long { name: "color", argument: :optional, meaning: "color", val: "0" },
-      Long { name: "colour", argument: :optional, meaning: "color", val: "0" },
+      Long { name: "output", argument: :required, meaning: "output", val: :of_meaning("output") },
+      Long { name: "color", argument: :optional, meaning: "color", val: :given("0") },
+      Long { name: "colour", argument: :optional, meaning: "color", val: :given("0") },
     ],
     shorts: [
       Short { letter: 'o', argument: :required, meaning: "output" },
