@@ -40,6 +40,14 @@ test "a break that several candidates share is shown once, and first" {
   ]
 }
 
+test "a shared break is shown once, though other spellings break under only some names" {
+  drops_output = "verbose none --verbose\nnew required --?"
+  expect outline(drops_output, ["outer", "about"], [], :failure) == [
+    "outer about: --output VALUE, --outpu VALUE, --outp VALUE",
+    "about: --out VALUE, --ou VALUE, --o VALUE",
+  ]
+}
+
 expect outline(adds_a_flag, ["about"], [["--v"]], each(Harm.all)).is_empty()
 
 // Gives the findings for two finished tables.
