@@ -7,7 +7,7 @@ import random
 import re
 import shlex
 import subprocess
-from collections import namedtuple
+from collections import Counter, namedtuple
 
 SOURCE = """
 #include <getopt.h>
@@ -146,6 +146,18 @@ def check_name(name, shown, commands, spellings):
     return damage
 
 
+def check_sharing(shown):
+    """A command is only under two headings if it has different outcomes under their names."""
+    listed = Counter(
+        (command, one.is_collected, outcome)
+        for one in shown
+        for command in (one.command, *one.similar)
+        for outcome in {run_tool(f"./new-{name}", command) for name in one.names}
+    )
+    repeated = [entry for entry, count in listed.items() if count > 1]
+    assert not repeated, repeated
+
+
 def ranking_rows(damages):
     def cell(commands, spellings):
         parts = [f"{commands} collected"] if commands else []
@@ -188,6 +200,7 @@ def check(seed):
     shown, invalid, rows = read_report(run.stdout, names)
     distinct = sorted(set(commands))
     damages = {name: check_name(name, shown, distinct, generated(old)) for name in names}
+    check_sharing(shown)
     assert rows == ranking_rows(damages), (rows, damages)
     before = [(command, *run_tool("./old", command)) for command in distinct]
     assert invalid == [(command, reason) for command, works, reason in before if not works], invalid
