@@ -31,6 +31,6 @@
 - A spelling counts at most once as a silent change and once as a failure, however many of its
   placements break.
 - A break that comes from another difference between the tables counts against every name that has
-  it, and is shown once.
+  it. It's shown once, unless the names give it different outcomes or glibc's messages differ.
 - The empty abbreviation, as in `--=VALUE`, isn't generated, though glibc accepts it when no two
   long options differ. In a collected command, it's checked like anything else.

@@ -31,26 +31,58 @@ pub fn groups(verdicts: [Verdict], harm: Harm) -> List<Group> {
     }
   }
 
-  var findings_by_labels = Map<List<Text>, List<Finding>>()
-  blamed = labels_by_finding(verdicts, harm)
-  for finding, labels in blamed {
-    invariant every key, findings in findings_by_labels {
-      every done in findings { blamed.get(done) == key }
+  // Grouping comes first, so that one entry never mixes breaks that have different causes.
+  var breaks_by_causes = Map<Causes, List<Break>>()
+  blamed = causes_by_break(verdicts, harm)
+  for found, causes in blamed {
+    invariant every key, shared in breaks_by_causes {
+      not shared.is_empty() and every done in shared { blamed.get(done) == key }
     }
 
-    invariant every done, its_labels in blamed {
-      _rest.has(done) or findings_by_labels.get(its_labels) is some(its) and its.has(done)
+    invariant every done, its_causes in blamed {
+      _rest.has(done) or breaks_by_causes.get(its_causes) is some(its) and its.has(done)
     }
 
-    findings_by_labels.get_or_insert(labels, []).push(finding)
+    breaks_by_causes.get_or_insert(causes, []).push(found)
   }
 
-  unsorted = findings_by_labels.map((labels, findings) => Group { labels, findings })
-  prove every finding, labels in blamed {
-    any group in unsorted { group.labels == labels and group.findings.has(finding) }
+  unsorted = breaks_by_causes.map((causes, shared) => group_of(verdicts, causes, shared))
+  prove every group in unsorted {
+    every finding in group.findings {
+      every label in group.labels { is_to_blame(label, finding, verdicts, harm) }
+    }
   }
+
+  prove every shown, causes in blamed {
+    any group in unsorted {
+      (every at in causes { group.labels.has(verdicts[at].label) })
+        and any finding in group.findings { finding.covers(shown) }
+    }
+  }
+
+  prove every at in 0..verdicts.size { is_covered(verdicts, at, harm, blamed) }
 
   unsorted.sorted_by(group => -group.labels.size)
+}
+
+fn group_of(verdicts: [Verdict], causes: Causes, shared: [Break]) -> Group {
+  proved require every at in causes { at < verdicts.size }
+  proved require every found in shared { are_causes(causes, found, verdicts) }
+
+  claim every finding in result.findings {
+    shared.has(finding.shown) and every label in result.labels {
+      any verdict in verdicts {
+        verdict.label == label and finding.is_true_of(verdict.breaks)
+      }
+    }
+  }
+
+  claim every at in causes { result.labels.has(verdicts[at].label) }
+  claim every found in shared {
+    any finding in result.findings { finding.covers(found) }
+  }
+
+  Group { labels: causes.map(at => verdicts[at].label), findings: condense(shared) }
 }
 
 spec fn is_to_blame(label: Text, finding: Finding, verdicts: [Verdict], harm: Harm) -> Bool {
@@ -59,37 +91,82 @@ spec fn is_to_blame(label: Text, finding: Finding, verdicts: [Verdict], harm: Ha
   }
 }
 
-spec fn is_covered(verdict: Verdict, harm: Harm, blamed: Map<Finding, List<Text>>) -> Bool {
-  every found in verdict.breaks {
+// The candidates that have a break, as positions in the list of verdicts.
+type Causes = List<Size>
+
+// Whether showing `shown` accounts for `found`. A spelling needs only one of its placements.
+spec fn stands_for(shown: Break, found: Break) -> Bool {
+  match found.example {
+    :collected(_) => shown == found
+    :generated(probe) => shown.example is :generated(first) and first.spelling == probe.spelling
+  }
+}
+
+spec fn is_covered(verdicts: [Verdict], at: Int, harm: Harm, blamed: Map<Break, Causes>) -> Bool {
+  verdicts.get(at) is some(verdict) and every found in verdict.breaks {
     if found.harm() == harm {
-      any finding, labels in blamed { finding.covers(found) and labels.has(verdict.label) }
+      any shown, causes in blamed {
+        stands_for(shown, found) and any one in causes { one == at }
+      }
     }
   }
 }
 
-fn labels_by_finding(verdicts: [Verdict], harm: Harm) -> Map<Finding, List<Text>> {
-  claim every finding, labels in result {
-    every label in labels { is_to_blame(label, finding, verdicts, harm) }
+spec fn are_causes(causes: Causes, found: Break, verdicts: [Verdict]) -> Bool {
+  every at in causes { at < verdicts.size and verdicts[at].breaks.has(found) }
+}
+
+fn causes_by_break(verdicts: [Verdict], harm: Harm) -> Map<Break, Causes> {
+  claim every found, causes in result {
+    found.harm() == harm and are_causes(causes, found, verdicts)
   }
 
-  claim every verdict in verdicts { is_covered(verdict, harm, result) }
+  claim every at in 0..verdicts.size { is_covered(verdicts, at, harm, result) }
 
-  var labels = Map<Finding, List<Text>>()
+  var blamed = Map<Break, Causes>()
   for at, verdict in verdicts {
-    invariant every done in verdicts[..at] { is_covered(done, harm, labels) }
+    invariant every done in 0..at { is_covered(verdicts, done, harm, blamed) }
 
-    findings = condense(verdict.breaks.filter(found => found.harm() == harm))
-    for next, finding in findings {
-      invariant every done in verdicts[..at] { is_covered(done, harm, labels) }
-      invariant every done in findings[..next] {
-        labels.get(done) is some(its) and its.has(verdict.label)
-      }
+    to_show = first_placements(verdict.breaks.filter(found => found.harm() == harm))
+    for next, found in to_show {
+      invariant every done in 0..at { is_covered(verdicts, done, harm, blamed) }
+      invariant every done in to_show[..next] { blamed.get(done) is some(its) and its.has(at) }
 
-      labels.get_or_insert(finding, []).push(verdict.label)
+      blamed.get_or_insert(found, []).push(at)
     }
   }
 
-  labels
+  blamed
+}
+
+// Keeps every collected command, and a generated spelling only in its first placement.
+fn first_placements(all: [Break]) -> List<Break> {
+  claim every shown in result { all.has(shown) }
+  claim every found in all {
+    any shown in result { stands_for(shown, found) }
+  }
+
+  var kept = List<Break>(), seen = Set<Text>()
+  for at, found in all {
+    invariant every spelling in seen {
+      any shown in kept {
+        shown.example is :generated(first) and first.spelling == spelling
+      }
+    }
+
+    invariant every done in all[..at] {
+      any shown in kept { stands_for(shown, done) }
+    }
+
+    if found.example is :generated(probe) {
+      if seen.has(probe.spelling) { continue }
+      seen.add(probe.spelling)
+    }
+
+    kept.push(found)
+  }
+
+  kept
 }
 
 // Generated commands are similar if they differ only in their spelling, and are read as the same
@@ -138,15 +215,15 @@ pub spec fn Finding.covers(self, found: Break) -> Bool {
   }
 }
 
-// Takes breaks that do the same harm. Every collected command is shown in full, and a generated
-// spelling only in its first placement.
+// Every collected command is shown in full, and so is the first of the generated ones that are
+// alike.
 fn condense(all: [Break]) -> List<Finding> {
   claim every finding in result { finding.is_true_of(all) }
   claim every found in all {
     any finding in result { finding.covers(found) }
   }
 
-  var collected = List<Finding>(), generated = Map<Likeness, Finding>(), seen = Set<Text>()
+  var collected = List<Finding>(), generated = Map<Likeness, Finding>()
   for at, found in all {
     invariant every finding in collected { finding.is_true_of(all) }
     invariant every likeness, finding in generated {
@@ -155,14 +232,10 @@ fn condense(all: [Break]) -> List<Finding> {
         and likeness == likeness_of(first, finding.shown)
     }
 
-    invariant every spelling in seen {
-      any _, finding in generated { finding.lists(spelling) }
-    }
-
     invariant every done in all[..at] {
       match done.example {
         :collected(_) => any finding in collected { finding.shown == done }
-        :generated(probe) => seen.has(probe.spelling)
+        :generated(probe) => any _, finding in generated { finding.lists(probe.spelling) }
       }
     }
 
@@ -170,9 +243,6 @@ fn condense(all: [Break]) -> List<Finding> {
       collected.push(Finding { shown: found, similar: [] })
       continue
     }
-
-    if seen.has(probe.spelling) { continue }
-    seen.add(probe.spelling)
 
     likeness = likeness_of(probe, found)
     if edit generated.get(likeness) is some(finding) {

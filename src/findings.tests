@@ -53,7 +53,9 @@ expect outline(adds_a_flag, ["about"], [["--v"]], each(Harm.all)).is_empty()
 // Gives the findings for two finished tables.
 fn between(before: Str, after: Str, harm: Harm) -> List<Text> {
   all = Baseline(options.parse(before), []).breaks(options.parse(after))
-  condense(all.filter(found => found.harm() == harm)).map(finding => commands_in(finding))
+  groups([Verdict("after", all)], harm)
+    .flat_map(group => group.findings)
+    .map(finding => commands_in(finding))
 }
 
 test "a letter that only changes in a run is shown in one" {
