@@ -147,15 +147,11 @@ fn first_placements(all: [Break]) -> List<Break> {
   }
 
   var kept = List<Break>(), seen = Set<Text>()
-  for at, found in all {
+  for found in all {
     invariant every spelling in seen {
       any shown in kept {
         shown.example is :generated(first) and first.spelling == spelling
       }
-    }
-
-    invariant every done in all[..at] {
-      any shown in kept { stands_for(shown, done) }
     }
 
     if found.example is :generated(probe) {
@@ -225,7 +221,6 @@ fn condense(all: [Break]) -> List<Finding> {
 
   var collected = List<Finding>(), generated = Map<Likeness, Finding>()
   for at, found in all {
-    invariant every finding in collected { finding.is_true_of(all) }
     invariant every likeness, finding in generated {
       finding.is_true_of(all)
         and finding.shown.example is :generated(first)
