@@ -58,6 +58,9 @@ fn candidates(proposed: Table, names: [Text]) -> List<Candidate> {
     }
   }
 
+  // With no names, the proposed table is tried as it is.
+  claim if succeeds and names.is_empty() { result.size == 1 and result[0].named_table == proposed }
+
   if not proposed.has_placeholder() {
     if names.is_empty() {
       return [Candidate { label: "the proposed table", named_table: proposed }]
