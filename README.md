@@ -26,8 +26,9 @@ The report begins with the commands that silently change meaning, and ends with 
     2     --version       none                     1 collected, 3 spellings
     3     --ver           1 collected, 1 spelling  2 spellings
 
-The exit code is 0 if some name breaks nothing, 1 if they all break something, 2 for bad input or
-lost output, and 3 if the C wrapper gave an impossible answer, such as an index outside the table.
+The exit code is 0 if some name breaks nothing that was tried, 1 if they all break something, 2 for
+bad input or lost output, and 3 if the C wrapper gave an impossible answer, such as an index outside
+the table.
 
 ## Option tables
 
@@ -43,14 +44,15 @@ lost output, and 3 if the C wrapper gave an impossible answer, such as an index 
   two finished tables, leave it out and give no names.
 - Options with different meanings are taken to have different `val`s. If yours share one, as when
   they all return 0 and you switch on the index, end those lines with the same word, such as
-  `val=0`. It matters: glibc then picks the first match, instead of calling it ambiguous.
+  `val=0`. It matters: glibc then picks the first match, instead of calling it ambiguous. Options
+  that set different `flag` variables don't share one, though they return 0 too.
 - Add the line `stop-at-operand` if your optstring begins with `+`.
 
 ## Commands
 
 `--commands` takes a file with one command on each line, quoted as for a shell, and beginning with
-the tool's name (so leave out `sudo`). Variables and globs aren't expanded. A pipe or a redirection
-is refused, so that another program's options can't be taken for yours.
+the tool's name. Any name is accepted, so leave out `sudo` and other programs' lines. Variables
+and globs aren't expanded. A pipe or a redirection is refused, since what follows isn't the tool's.
 
 flagcheck also generates every *spelling* in the old table: each letter, each long name and each
 abbreviation of one. It tries each alone, with a separate or an attached value, after an operand,
@@ -62,13 +64,14 @@ commands that fail, and then spellings that do.
 ## What's proved, and what's tested
 
 The proofs begin once the files have been read into tables and commands, and hold for whatever the
-C code answers. They follow each break from there to the text that's printed.
+C code answers. They follow each break from there to its entry in the report.
 
-- **What's tried.** Every name is tried, and only the placeholders of its table change. Every
-  collected command is tried, and so is every letter and abbreviation, in each placement. The words
-  that make up a placement are only tested.
+- **What's tried.** Unless the input is refused, every name is tried, and only the placeholders of
+  its table change. Every collected command is tried, and so is every letter and abbreviation, in
+  each placement. The words that make up a placement are only tested.
 - **What a command means.** glibc is given the table's options at their own indexes. A meaning is
   exactly the options, values and operands that it returned, in order and with any repeats.
+  That C is told rightly whether a long option takes an argument is only tested.
 - **What breaks.** The breaks are exactly the commands that worked before and now have another
   outcome. So one that was already invalid is never a break.
 - **Wrong answers.** An index or a letter outside the table, or the wrong number of answers, ends
@@ -77,11 +80,12 @@ C code answers. They follow each break from there to the text that's printed.
 - **Condensing.** Each collected command and each spelling that counts against a name has an entry
   with that name, or is in one's `also:`. A name only gets entries that are true of it. What's in an
   `also:` was read as the same options before, and now becomes the same options or fails too.
+  That no break is shown twice is only tested.
 - **Ranking.** The four counts are exact, and names are in the order described above. Two share a
   rank only if all four are equal, and then stay in the order they were given in.
 - **The report.** Silent changes come first, then failures, and no entry is left out. The exit code
   is 0 only if some name breaks nothing, or for `--help`. How an entry, a heading or a count is
-  written out is only tested.
+  written out is only tested, and so is which names' heading an entry is printed under.
 - **Order.** Reordering or repeating the collected lines gives the same list of commands to try.
   That each parse starts fresh is up to the C code, and is only tested.
 - Apart from a few explicit panics, the program's own Stet code never indexes out of range.
@@ -89,7 +93,7 @@ C code answers. They follow each break from there to the text that's printed.
 Only tested:
 - The C wrapper, and that reordering the collected commands doesn't change a byte of the report.
 - Reading a line of a table or splitting a command, and which file is used for which table.
-- That generation is enough: in small random tables, whenever any command of up to two words breaks,
-  a generated one does too.
+- That generation is enough: in small random tables, whenever a command of one or two sample words
+  breaks, a generated one does too. The known exception is `--=VALUE`, which NOTES.md describes.
 - That the report is true of real tools. test/real_tools.py compiles random tables into C programs,
   and checks each command, meaning, count and rank against them.
