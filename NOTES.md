@@ -3,6 +3,17 @@
 ## Open questions
 - SPEC.md doesn't say how a silent change weighs against a failure. Here any silent change is worse
   than any number of failures, even if the first is only generated and the others were collected.
+  So a name that breaks 500 real commands can rank above one that only takes over an unused `--v`.
+  Should collected commands come first?
+- Should a collected line's first word have to match `--tool`? Now any name passes, so that
+  aliases work. `rsync --ver` counts as your tool's, and under `stop-at-operand` the break in
+  `sudo backup --ver` isn't counted.
+- Should a line with an unquoted `$OPTS` or `--{a,b}` be refused? Now each is one literal word, so
+  under `stop-at-operand` the break in `backup $OPTS --ver` isn't counted.
+- Should a name with a dot or a slash be refused? If `-c` is left out, or given a glob that matches
+  two files, a file is ranked as a name such as `--weekly.txt`, and that can make the exit code 0.
+- Should `--=VALUE` be generated? A tool whose only long option takes a value accepts it, and
+  gaining another breaks it. Now that isn't reported, since it would count against every name.
 
 ## Rules that must always hold
 1. Every break that I'm shown comes with a command that worked before, and now fails or does
@@ -20,16 +31,17 @@
 - Candidates are long names. One that's already in the proposed table stops the run with exit code
   2, as does a spelling that's in a table twice. A candidate that's given twice is tried once.
 - `--commands` or `--tool` given twice stops the run with exit code 2.
-- Files are UTF-8, and their lines end with LF or CR LF. Any other CR stops the run with exit code 2,
-  unless it's quoted in a command. A byte order mark at the start of a line is ignored.
+- Files are UTF-8, and their lines end with LF or CR LF. Any other CR stops the run with exit code
+  2, unless it's quoted in a command. A byte order mark at the start of a line is ignored.
 - A line with `val=` never shares its `val` with a line that has none, even if they mean the same.
 - Names that tie share a rank, and stay in the order they were given in.
 - Collected commands with the same arguments count once, and are sorted under each heading. Those
   that were already invalid are listed, so that a mistake in the old table gets noticed.
-- In a collected command, `${...}`, and `$(...)` or backquotes within double quotes, stay in one word
-  as they were written, whatever is inside. One that's left open stops the run with exit code 2.
+- In a collected command, `${...}`, and `$(...)` or backquotes within double quotes, stay in one
+  word as they were written, whatever is inside. One that's left open stops the run with exit code
+  2. A `$(...)` ends at its first unmatched `)`, even in a `case`.
 - A spelling counts at most once as a silent change and once as a failure, however many of its
-  placements break.
+  placements break. If `-V` takes a value and changes, `-vVALUE` breaks, so `-v` counts too.
 - A break that comes from another difference between the tables counts against every name that has
   it. It's shown once, unless the names give it different outcomes or glibc's messages differ.
 - The empty abbreviation, as in `--=VALUE`, isn't generated, though glibc accepts it when no two
