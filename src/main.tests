@@ -180,3 +180,34 @@ test "reordering the collected commands doesn't change a byte" (samples: List<Sa
   expect flagcheck("old new ver version -c commands") == 1
   expect Stdout.out == first_report
 }
+
+test "a file that's taken for a name doesn't win the ranking" {
+  Fs.files["nightly.txt"] = copy "backup --ver /home\n".bytes
+  Fs.files["weekly.txt"] = copy "backup --ve /srv\n".bytes
+  expect flagcheck("old new version {each("-c nightly.txt", "")} weekly.txt") == 2
+  expect Stdout.out == ""
+  expect Log.lines == [
+    "flagcheck: can't try weekly.txt: it looks like a file. -c takes one file of commands, "
+      + "and a name with a dot or a slash needs its dashes, as in: -- --weekly.txt",
+  ]
+}
+
+test "a name with a dot is tried if it has its dashes" {
+  expect flagcheck("old new -- version --http1.1") == 0
+  expect Stdout.out == """
+    Commands that silently change meaning: none found
+
+    Commands that now fail
+
+      With --version:
+        tool --ver
+          before: verbose
+          after:  option '--ver' is ambiguous; possibilities: '--verbose' '--version'
+          also:   --ve, --v
+
+    Rank  Name       Silent changes  Failures
+    1     --http1.1  none            none
+    2     --version  none            3 spellings
+
+    """
+}
