@@ -192,6 +192,36 @@ test "a file that's taken for a name doesn't win the ranking" {
   ]
 }
 
+// How a path can begin or end.
+table Affix | folder: Str | extension: Str {
+  plain     | ""          | ""
+  dot       | "."         | ".txt"
+  slash     | "jobs/"     | "/"
+  both      | "../"       | ".d/b"
+  root      | "/"         | "."
+}
+
+data Given { start: Affix, end: Affix, has_dashes: Bool }
+
+fn Given.name(self) -> Text { "{@start.folder}a{@end.extension}" }
+
+fn Given.word(self) -> Text {
+  if @has_dashes { "--{@name()}" } else { @name() }
+}
+
+fn Given.is_name(self) -> Bool { @has_dashes or (@start is :plain and @end is :plain) }
+
+test "every name is ranked, unless a path is among them" (first: Given, rest: List<Given>) {
+  all = [first] + rest
+  code = flagcheck("old new -- {all.map(given => given.word()).join(" ")}")
+  if all.first_where(given => not given.is_name()) is some(path) {
+    expect code == 2 and Stdout.out == ""
+    expect Log.lines[0].starts_with("flagcheck: can't try {path.word()}: it looks like a file")
+  } else {
+    expect code == 0 and all.all(given => Stdout.out.contains(" --{given.name()} "))
+  }
+}
+
 test "a name with a dot is tried if it has its dashes" {
   expect flagcheck("old new -- version --http1.1") == 0
   expect Stdout.out == """
