@@ -10,8 +10,6 @@
   `sudo backup --ver` isn't counted.
 - Should a line with an unquoted `$OPTS` or `--{a,b}` be refused? Now each is one literal word, so
   under `stop-at-operand` the break in `backup $OPTS --ver` isn't counted.
-- Should a name with a dot or a slash be refused? If `-c` is left out, or given a glob that matches
-  two files, a file is ranked as a name such as `--weekly.txt`, and that can make the exit code 0.
 - Should `--=VALUE` be generated? A tool whose only long option takes a value accepts it, and
   gaining another breaks it. Now that isn't reported, since it would count against every name.
 

@@ -30,6 +30,10 @@ The exit code is 0 if some name breaks nothing that was tried, 1 if they all bre
 bad input or lost output, and 3 if the C wrapper gave an impossible answer, such as an index outside
 the table.
 
+A name with a dot or a slash is refused, since it looks like a file whose `-c` was left out. A file
+with a plain name, such as `weekly`, isn't caught, and is ranked as a name. To try a name that does
+have a dot or a slash, write it with its two dashes, after `--`, as in `-- --http1.1`.
+
 ## Option tables
 
     # MEANING  ARGUMENT  SPELLINGS

@@ -45,6 +45,11 @@ fn read_commands(file: cli.File) -> List<Command> {
   }
 }
 
+// A file that was taken for a name would break nothing, and so win the ranking.
+fn looks_like_file(name: Str) -> Bool {
+  not name.starts_with("--") and (name.has('.') or name.has('/'))
+}
+
 // A table with no placeholder is the only candidate.
 fn candidates(proposed: Table, names: [Text]) -> List<Candidate> {
   // Every name is tried, in a table that has that name.
@@ -60,6 +65,13 @@ fn candidates(proposed: Table, names: [Text]) -> List<Candidate> {
 
   // With no names, the proposed table is tried as it is.
   claim if succeeds and names.is_empty() { result.size == 1 and result[0].named_table == proposed }
+
+  if names.first_where(name => looks_like_file(name)) is some(file) {
+    fail BadInput {
+      message: "can't try {file}: it looks like a file. -c takes one file of commands, "
+        + "and a name with a dot or a slash needs its dashes, as in: -- --{file}",
+    }
+  }
 
   if not proposed.has_placeholder() {
     if names.is_empty() {
