@@ -241,3 +241,26 @@ test "a name with a dot is tried if it has its dashes" {
 
     """
 }
+
+const wrong_first_word = "a command has to begin with the tool's name, but this one begins with"
+
+test "another program's line isn't counted as the tool's" {
+  (line, program) = each(
+    ("rsync --ver a b", "rsync"),
+    ("sudo -u bob backup --ver /home", "sudo"),
+    ("LANG=C backup --ver", "LANG=C"),
+  )
+
+  Fs.files["jobs"] = "# nightly\n{line}\n".into_bytes()
+  expect flagcheck("old new version -c jobs --tool backup") == 2
+  expect Stdout.out == ""
+  expect Log.lines == ["flagcheck: jobs:2: {wrong_first_word} {program}, and --tool is backup"]
+}
+
+test "without --tool, every line has to name what the first command does" {
+  Fs.files["jobs"] = copy "backup -v /home\n/usr/bin/backup -v /srv\n\nrsync --ver a b\n".bytes
+  expect flagcheck("old new version -c jobs") == 2
+  expect Stdout.out == ""
+  expect Log.lines
+    == ["flagcheck: jobs:4: {wrong_first_word} rsync, and the first command with backup"]
+}
