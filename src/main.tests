@@ -1,4 +1,5 @@
 import random
+import shlex
 import system { FakeDisk, FakeEnv, FakeLog, FakeStdout }
 import ./glibc { Glibc }
 import ./probes
@@ -263,4 +264,61 @@ test "without --tool, every line has to name what the first command does" {
   expect Stdout.out == ""
   expect Log.lines
     == ["flagcheck: jobs:4: {wrong_first_word} rsync, and the first command with backup"]
+}
+
+// Only the first four are the same program.
+table FirstWord | text: Str         | program: Str {
+  bare          | "backup"          | "backup"
+  relative      | "./backup"        | "backup"
+  absolute      | "/usr/bin/backup" | "backup"
+  in_variable   | "$BIN/backup"     | "backup"
+  longer_start  | "mybackup"        | "mybackup"
+  longer_end    | "backup.sh"       | "backup.sh"
+  capital       | "Backup"          | "Backup"
+  folder        | "backup/sudo"     | "sudo"
+  default_name  | "tool"            | "tool"
+}
+
+// A line without a first word is a comment.
+data Job { first_word: FirstWord?, arguments: Sample }
+
+fn Job.line(self) -> Text {
+  "{@first_word?.text else "# rsync"}{@arguments.line.trim_prefix("tool")}"
+}
+
+fn Job.differs_from(self, other: FirstWord) -> Bool {
+  @first_word is some(word) and word.program != other.program
+}
+
+fn flagcheck_jobs(jobs: [Job], tool: FirstWord?) -> u8 {
+  Fs.files["jobs"] = jobs.map(job => job.line()).join("\n").into_bytes()
+  Log.lines.clear()
+  flagcheck("old new version -c jobs {tool.map(given => "--tool {given.text}") else ""}")
+}
+
+test "there's a report just if every line names the one tool, in any order" (
+  jobs: List<Job>,
+  tool: FirstWord?,
+  seed: u64,
+) {
+  expected = tool else jobs.filter_map(job => job.first_word).first() else FirstWord.bare
+  if jobs.find_where(job => job.differs_from(expected)) is some(at) {
+    found = jobs[at].first_word else panic("a comment never differs")
+    expect flagcheck_jobs(jobs, tool) == 2 and Stdout.out == ""
+    expect Log.lines[0].starts_with("flagcheck: jobs:{at + 1}: {wrong_first_word} {found.text}, ")
+    expect Log.lines[0].ends_with(" {expected.text}")
+  }
+
+  own = jobs.filter(job => not job.differs_from(expected))
+  expect flagcheck_jobs(own, tool) == 1
+  expect Stdout.out.contains("    {shlex.quote(tool?.text else "tool")} --ver  # collected\n")
+    == own.any(job => job.first_word is not none and job.arguments is :breaks)
+
+  var rng = random.new(seed)
+  for given in [jobs, own] {
+    in_order = (flagcheck_jobs(given, tool), copy Stdout.out)
+    var shuffled = copy given
+    rng.shuffle(edit shuffled)
+    expect (flagcheck_jobs(shuffled, tool), copy Stdout.out) == in_order
+  }
 }
