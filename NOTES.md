@@ -5,9 +5,6 @@
   than any number of failures, even if the first is only generated and the others were collected.
   So a name that breaks 500 real commands can rank above one that only takes over an unused `--v`.
   Should collected commands come first?
-- Should a collected line's first word have to match `--tool`? Now any name passes, so that
-  aliases work. `rsync --ver` counts as your tool's, and under `stop-at-operand` the break in
-  `sudo backup --ver` isn't counted.
 - Should a line with an unquoted `$OPTS` or `--{a,b}` be refused? Now each is one literal word, so
   under `stop-at-operand` the break in `backup $OPTS --ver` isn't counted.
 - Should `--=VALUE` be generated? A tool whose only long option takes a value accepts it, and
@@ -18,9 +15,12 @@
    something else.
 2. A command that was already invalid never counts against a name.
 3. If a command that was tried does break, I'm told.
-4. Reordering my examples never changes a verdict.
+4. Reordering my lines never changes the exit code or the report. Only the line that a refusal
+   points to may differ.
 5. An index outside the table stops the run with an explanation, and I get no report.
 6. Silent changes lead the report, and no name is ranked above one that does less damage.
+7. Every collected command that I'm shown, or that's counted, came from a line that names the one
+   tool.
 
 ## Other rules
 - A command's meaning is its options, in order and with their values, and its operands.

@@ -55,8 +55,13 @@ have a dot or a slash, write it with its two dashes, after `--`, as in `-- --htt
 ## Commands
 
 `--commands` takes a file with one command on each line, quoted as for a shell, and beginning with
-the tool's name. Any name is accepted, so leave out `sudo` and other programs' lines. Variables
-and globs aren't expanded. A pipe or a redirection is refused, since what follows isn't the tool's.
+the tool's name. That's the name given to `--tool`, ignoring anything up to the last slash in either.
+The first line that differs is refused, so take off `sudo`, and leave out other programs' lines.
+Without `--tool`, every command has to match the file's first in that way, and the report says
+`tool`. So a file that's all `sudo` lines is only caught if you give `--tool`.
+
+Variables and globs aren't expanded. A pipe or a redirection is refused, since what follows isn't
+the tool's.
 
 flagcheck also generates every *spelling* in the old table: each letter, each long name and each
 abbreviation of one. It tries each alone, with a separate or an attached value, after an operand,
@@ -67,9 +72,12 @@ commands that fail, and then spellings that do.
 
 ## What's proved, and what's tested
 
-The proofs begin once the files have been read into tables and commands, and hold for whatever the
-C code answers. They follow each break from there to its entry in the report.
+The proofs begin once each line has been read into a table or split into words, and hold for
+whatever the C code answers. They follow each break from there to its entry in the report.
 
+- **Whose commands.** The lines of a file of commands are accepted exactly when each can be split,
+  and all the first words name one program, which is `--tool` if that's given. Each collected
+  command comes from one of those lines. Which line a refusal points to is only tested.
 - **What's tried.** Unless the input is refused, every name is tried, and only the placeholders of
   its table change. Every collected command is tried, and so is every letter and abbreviation, in
   each placement. The words that make up a placement are only tested.
@@ -90,13 +98,15 @@ C code answers. They follow each break from there to its entry in the report.
 - **The report.** Silent changes come first, then failures, and no entry is left out. The exit code
   is 0 only if some name breaks nothing, or for `--help`. How an entry, a heading or a count is
   written out is only tested, and so is which names' heading an entry is printed under.
-- **Order.** Reordering or repeating the collected lines gives the same list of commands to try.
-  That each parse starts fresh is up to the C code, and is only tested.
+- **Order.** Reordering or repeating the collected lines gives the same list of commands to try, or
+  else they're refused in every order. That each parse starts fresh is up to the C code, and is only
+  tested.
 - Apart from a few explicit panics, the program's own Stet code never indexes out of range.
 
 Only tested:
 - The C wrapper, and that reordering the collected commands doesn't change a byte of the report.
 - Reading a line of a table or splitting a command, and which file is used for which table.
+- Refusing a name that looks like a file.
 - That generation is enough: in small random tables, whenever a command of one or two sample words
   breaks, a generated one does too. The known exception is `--=VALUE`, which NOTES.md describes.
 - That the report is true of real tools. test/real_tools.py compiles random tables into C programs,

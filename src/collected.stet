@@ -13,8 +13,21 @@ pub table Problem | message: Str {
 
 pub data BadLine { number: Int, problem: Problem }
 
+// A line whose first word isn't the tool's name. Both are as they were written.
+pub data OtherProgram { number: Int, found: Text, expected: Text }
+
+pub fn OtherProgram.message(self, is_tool_given: Bool) -> Text {
+  source = if is_tool_given { "--tool is" } else { "the first command with" }
+  "{Problem.no_program.message}, but this one begins with {@found}, and {source} {@expected}"
+}
+
+// What's on a line that isn't blank or a comment.
+data Call { program: Text, arguments: Command }
+
 // Returns the distinct commands, sorted so that the order of the lines can't affect anything.
-pub fn parse(text: Str) -> List<Command> {
+// If no `tool` is given, it's the program of the first command.
+pub fn parse(text: Str, tool: Str? = none) -> List<Command> {
+  claim succeeds == name_one_tool(text.lines(), tool)
   claim if succeeds { result.strictly_sorted((a, b) => a < b) }
   claim if succeeds {
     every command in result {
@@ -25,17 +38,71 @@ pub fn parse(text: Str) -> List<Command> {
   claim if succeeds {
     every line in text.lines() {
       parse_line(line) returns given
-        and (given is none or any command in result { given == command })
+        and (given is none or any command in result { given?.arguments == command })
     }
   }
 
-  var commands = List<Command>()
-  for index, line in text.lines() {
-    command = parse_line(line) catch problem { fail BadLine { number: index + 1, problem } }
-    if command is some(arguments) { commands.push(arguments) }
+  var commands = List<Command>(), name: Text? = tool
+  lines = text.lines()
+  for index, line in lines {
+    invariant tool is none or name == tool
+    invariant match name {
+      none => every done in lines[..index] { is_blank(done) }
+      some(program) => every done in lines[..index] { only_runs(done, program) }
+    }
+
+    invariant name == tool or any done in lines[..index] {
+      parse_line(done) returns its and its is not none and its?.program == name
+    }
+
+    invariant every done in lines[..index] {
+      parse_line(done) returns its
+        and (its is none or any command in commands { its?.arguments == command })
+    }
+
+    number = index + 1
+    given = parse_line(line) catch problem { fail BadLine { number, problem } }
+    call = given else continue
+    expected = name else call.program
+    if without_folder(call.program) != without_folder(expected) {
+      fail OtherProgram { number, found: call.program, expected }
+    }
+
+    if not can_be_program(call.program) { fail BadLine { number, problem: :no_program } }
+    name = expected
+    commands.push(call.arguments)
   }
 
   distinct_in_order(commands)
+}
+
+fn can_be_program(word: Str) -> Bool { not word.starts_with("-") and not word.has('=') }
+
+fn without_folder(program: Str) -> Str {
+  claim not result.has('/')
+  claim result == program or program.bytes.ends_with(['/'] + result.bytes)
+
+  program.cut_last('/').1 else program
+}
+
+spec fn is_blank(line: Str) -> Bool { parse_line(line) returns given and given is none }
+
+// Whether the line can be read, and either has no command or runs `program`.
+spec fn only_runs(line: Str, program: Str) -> Bool {
+  parse_line(line) returns given
+    and if given is some(call) {
+      can_be_program(call.program) and without_folder(call.program) == without_folder(program)
+    }
+}
+
+// Whether all the commands run the same program, which is `tool` if that's given.
+spec fn name_one_tool(lines: [Str], tool: Str?) -> Bool {
+  every line in lines {
+    parse_line(line) returns given
+      and if given is some(call) {
+        every other in lines { only_runs(other, tool else call.program) }
+      }
+  }
 }
 
 fn distinct_in_order(take commands: List<Command>) -> List<Command> {
@@ -63,25 +130,34 @@ fn distinct_in_order(take commands: List<Command>) -> List<Command> {
 }
 
 spec fn gives(line: Str, command: Command) -> Bool {
-  parse_line(line) returns given and given == command
+  parse_line(line) returns given and given?.arguments == command
 }
 
 // Reordering or repeating the lines changes nothing that the rest of the program sees.
-pub proof fn order_is_ignored(a: Str, b: Str) {
-  require parse(a) returns _, parse(b) returns _
+pub proof fn order_is_ignored(a: Str, b: Str, tool: Str?) {
+  require parse(a, tool) returns _, parse(b, tool) returns _
   require every line in a.lines() { b.lines().has(line) }
   require every line in b.lines() { a.lines().has(line) }
 
-  claim parse(a) == parse(b) by { same_members_sorted(parse(a), parse(b), (x, y) => x < y) }
+  claim parse(a, tool) == parse(b, tool) by {
+    same_members_sorted(parse(a, tool), parse(b, tool), (x, y) => x < y)
+  }
+}
+
+// Nor does it change whether they're refused, whichever command comes first.
+pub proof fn order_never_refuses(a: Str, b: Str, tool: Str?) {
+  require every line in a.lines() { b.lines().has(line) }
+  require every line in b.lines() { a.lines().has(line) }
+
+  claim name_one_tool(a.lines(), tool) == name_one_tool(b.lines(), tool)
 }
 
 // Returns none for a blank line or a comment.
-fn parse_line(line: Str) -> Command? {
+fn parse_line(line: Str) -> Call? {
   // Any line can have a byte order mark, since files may have been joined.
   words = shlex.split(prepare_for_shlex(line.trim_prefix("\u{feff}"))) else fail Problem.open_quote
   program = try words.first()
-  if program.starts_with("-") or program.has('=') { fail Problem.no_program }
-  words[1..].map(word => Word.of(word) else fail Problem.zero_byte)
+  Call { program, arguments: words[1..].map(word => Word.of(word) else fail Problem.zero_byte) }
 }
 
 // What a character of a line can be inside.

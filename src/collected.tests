@@ -17,6 +17,8 @@ test "order and repeats make no difference" {
 expect parse("t\nt 'a") fails BadLine { number: 2, problem: :open_quote }
 expect parse("t a \\\n b") fails BadLine { number: 1, problem: :open_quote }
 expect parse(each("--verbose", "LANG=C t -v")) fails BadLine { number: 1, problem: :no_program }
+expect parse("PATH=/opt/t t -v", "t") fails BadLine { number: 1, problem: :no_program }
+expect parse("t -v\nsudo\nt 'a") fails OtherProgram { number: 2, found: "sudo", expected: "t" }
 expect parse("t a\0b") fails BadLine { number: 1, problem: :zero_byte }
 
 test "a line with more than one command, or a redirection, is refused" {

@@ -18,7 +18,7 @@ data Arguments {
   proposed_table: cli.File,
   names: List<Text>,
   commands: cli.File?,  // real command lines, one on each line
-  tool: Text = "tool",  // what to call the tool in the report
+  tool: Text?,          // the tool's name, which every command has to begin with
 }
 
 Arguments is cli.Cli {
@@ -39,9 +39,19 @@ fn read_table(file: cli.File) -> Table {
   }
 }
 
-fn read_commands(file: cli.File) -> List<Command> {
-  collected.parse(io.read_text(file.path())) catch collected.BadLine(bad) {
-    fail BadInput { message: "{file.text()}:{bad.number}: {bad.problem.message}" }
+fn read_commands(file: cli.File, tool: Str?) -> List<Command> {
+  claim if succeeds {
+    any collected.parse(_, named) returned all { named == tool and all == result }
+  }
+
+  text = io.read_text(file.path())
+  collected.parse(text, tool) catch e {
+    (number, reason) = match e {
+      collected.BadLine(bad) => (bad.number, Text(bad.problem.message))
+      collected.OtherProgram(other) => (other.number, other.message(tool is not none))
+    }
+
+    fail BadInput { message: "{file.text()}:{number}: {reason}" }
   }
 }
 
@@ -137,7 +147,8 @@ fn run(arguments: Arguments) -> Bool {
 
   // Every collected command and every candidate is tried, and what's printed is the report on them.
   claim before Baseline.new(_, tried) {
-    arguments.commands is none or any read_commands returned all { tried == all }
+    arguments.commands is none
+      or any read_commands(_, tool) returned all { tool == arguments.tool and tried == all }
   }
 
   claim before judge(_, tried) {
@@ -169,11 +180,12 @@ fn run(arguments: Arguments) -> Bool {
   }
 
   to_try = candidates(read_table(arguments.proposed_table), arguments.names)
-  commands = if arguments.commands is some(file) { read_commands(file) } else { [] }
+  commands = if arguments.commands is some(file) { read_commands(file, arguments.tool) } else { [] }
 
+  tool = arguments.tool else "tool"
   baseline = Baseline(old_table, commands)
   verdicts = judge(baseline, to_try)
-  io.write_stdout(report.write(arguments.tool, ranking.rank(verdicts), baseline.already_invalid()))
+  io.write_stdout(report.write(tool, ranking.rank(verdicts), baseline.already_invalid()))
   verdicts.any(verdict => verdict.breaks.is_empty())
 }
 
