@@ -322,3 +322,55 @@ test "there's a report just if every line names the one tool, in any order" (
     expect (flagcheck_jobs(shuffled, tool), copy Stdout.out) == in_order
   }
 }
+
+fn write_tables(old_stops: Bool, new_stops: Bool) {
+  options = "verbose none -v --verbose\noutput required -o --output\n"
+  Fs.files["old"] = "{options}{if old_stops { "stop-at-operand" } else { "" }}".into_bytes()
+  Fs.files["new"] =
+    "{options}version none --?\n{if new_stops { "stop-at-operand" } else { "" }}".into_bytes()
+}
+
+test "a variable that's taken for an operand can't hide a break" {
+  write_tables(true, true)
+  Fs.files["jobs"] = copy "backup -v /srv\nbackup -v $OPTS \"$@\" --ver /home\n".bytes
+  expect flagcheck("old new version -c jobs --tool backup") == 2
+  expect Stdout.out == ""
+  expect Log.lines == [
+    "flagcheck: can't check backup -v '$OPTS' '$@' --ver /home: a variable is taken for the "
+      + "operand that ends the options, but nothing can tell what it holds, so write it out",
+  ]
+}
+
+test "other commands with variables are checked" {
+  write_tables(true, true)
+  Fs.files["jobs"] = copy """
+    /usr/bin/backup --out $DIR --ver
+    ./backup --out $DIR --ver
+    backup --ver "$T" rsync -a
+    backup -v -- $FILE -x
+    backup $OPTS -- x
+    backup $OPTS - x
+    """.bytes
+  expect flagcheck("old new version -c jobs --tool backup") == 1
+  expect Stdout.out == """
+    Commands that silently change meaning: none found
+
+    Commands that now fail
+
+      With --version:
+        backup --out '$DIR' --ver  # collected
+          before: output='$DIR', verbose
+          after:  option '--ver' is ambiguous; possibilities: '--verbose' '--version'
+        backup --ver '$T' rsync -a  # collected
+          before: verbose, operand '$T', operand rsync, operand -a
+          after:  option '--ver' is ambiguous; possibilities: '--verbose' '--version'
+        backup --ver
+          before: verbose
+          after:  option '--ver' is ambiguous; possibilities: '--verbose' '--version'
+          also:   --ve, --v
+
+    Rank  Name       Silent changes  Failures
+    1     --version  none            2 collected, 3 spellings
+
+    """
+}
