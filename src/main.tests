@@ -374,3 +374,63 @@ test "other commands with variables are checked" {
 
     """
 }
+
+// What a few words of a command are to the old table, if they come before its first operand.
+type Role = option | unknown_option | variable | operand | end_of_options
+
+table Piece       | text: Str    | role: Role {
+  flag            | "-v"         | :option
+  abbreviation    | "--ver"      | :option
+  variable_value  | "--out $DIR" | :option
+  dashes_as_value | "--out --"   | :option
+  unknown         | "-x"         | :unknown_option
+  unquoted        | "$OPTS"      | :variable
+  double_quoted   | `"$@"`       | :variable
+  single_quoted   | "'$A'"       | :variable
+  braced          | `${A}/b`     | :variable
+  later_dollar    | "a$B"        | :operand
+  dash            | "-"          | :operand
+  dashes          | "--"         | :end_of_options
+}
+
+// Whether README.md says that the line is refused, if the old table stops at an operand.
+fn has_variable_before_option(pieces: [Piece]) -> Bool {
+  var is_after_variable = false
+  for piece in pieces {
+    match piece.role {
+      :variable => is_after_variable = true
+      :option | :unknown_option if is_after_variable => return true
+      :option if piece is not :dashes_as_value => {}
+      else => return false
+    }
+  }
+
+  false
+}
+
+fn flagcheck_line(words: [Str]) -> u8 {
+  Fs.files["jobs"] = "backup -v\nbackup {words.join(" ")}\n".into_bytes()
+  flagcheck("old new version -c jobs")
+}
+
+test "a variable before an option is refused, and any other can't hide a break" (
+  start: Piece?,
+  middle: Piece,
+  end: List<Piece>,
+) {
+  old_stops = each(true, false)
+  write_tables(old_stops, each(true, false))
+  pieces = [start, middle, each(Piece.unquoted, none)].filter_map(piece => piece) + end
+  is_refused = old_stops and has_variable_before_option(pieces)
+  expect flagcheck_line(pieces.map(piece => piece.text)) == if is_refused { 2 } else { 1 }
+  expect Stdout.out.is_empty() == is_refused
+
+  // If the line breaks when its variables hold -v, it has to be counted or refused as it stands.
+  write_tables(true, true)
+  if pieces.has(:dashes_as_value) { return }  // NOTES.md has this exception.
+  _ = flagcheck_line(pieces.map(piece => if piece.role is :variable { "-v" } else { piece.text }))
+  if Stdout.out.contains("1 collected") {
+    expect flagcheck_line(pieces.map(piece => piece.text)) == 2
+      or Stdout.out.contains("1 collected")
+  }
+}
