@@ -5,8 +5,6 @@
   than any number of failures, even if the first is only generated and the others were collected.
   So a name that breaks 500 real commands can rank above one that only takes over an unused `--v`.
   Should collected commands come first?
-- Should a line with an unquoted `$OPTS` or `--{a,b}` be refused? Now each is one literal word, so
-  under `stop-at-operand` the break in `backup $OPTS --ver` isn't counted.
 - Should `--=VALUE` be generated? A tool whose only long option takes a value accepts it, and
   gaining another breaks it. Now that isn't reported, since it would count against every name.
 
@@ -38,6 +36,10 @@
 - In a collected command, `${...}`, and `$(...)` or backquotes within double quotes, stay in one
   word as they were written, whatever is inside. One that's left open stops the run with exit code
   2. A `$(...)` ends at its first unmatched `)`, even in a `case`.
+- Braces stay literal, so `--{a,b}` is one word.
+- Of the commands that are refused for a variable, the first in sorted order is shown. A `--` before
+  the operands rules that refusal out even if it's an option's value, so `backup --out -- $OPTS --ver`
+  is checked with `$OPTS` as an operand.
 - A spelling counts at most once as a silent change and once as a failure, however many of its
   placements break. If `-V` takes a value and changes, `-vVALUE` breaks, so `-v` counts too.
 - A break that comes from another difference between the tables counts against every name that has

@@ -60,8 +60,14 @@ The first line that differs is refused, so take off `sudo`, and leave out other 
 Without `--tool`, every command has to match the file's first in that way, and the report says
 `tool`. So a file that's all `sudo` lines is only caught if you give `--tool`.
 
-Variables and globs aren't expanded. A pipe or a redirection is refused, since what follows isn't
-the tool's.
+A pipe or a redirection is refused, since what follows isn't the tool's. Variables and globs aren't
+expanded, so options inside a variable are never seen.
+
+If the old table has `stop-at-operand`, `backup $OPTS --ver` is refused until you write the variable
+out, since it would be taken for the operand that ends the options. That's only when the command
+works under the old table, no word before its first operand is `--`, its operands begin with one or
+more words that begin with `$`, however they're quoted, and the very next word begins with `-` and
+isn't `-` or `--`. So `backup --out $DIR --ver` and `backup --ver "$T" rsync -a` are checked.
 
 flagcheck also generates every *spelling* in the old table: each letter, each long name and each
 abbreviation of one. It tries each alone, with a separate or an attached value, after an operand,
@@ -106,7 +112,7 @@ whatever the C code answers. They follow each break from there to its entry in t
 Only tested:
 - The C wrapper, and that reordering the collected commands doesn't change a byte of the report.
 - Reading a line of a table or splitting a command, and which file is used for which table.
-- Refusing a name that looks like a file.
+- Refusing a name that looks like a file, or a command with a variable before an option.
 - That generation is enough: in small random tables, whenever a command of one or two sample words
   breaks, a generated one does too. The known exception is `--=VALUE`, which NOTES.md describes.
 - That the report is true of real tools. test/real_tools.py compiles random tables into C programs,

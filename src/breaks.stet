@@ -79,6 +79,27 @@ pub fn Baseline.already_invalid(self) -> List<(Command, Text)> {
   invalid
 }
 
+// Returns a collected command whose options may go on past a variable, though the old table took
+// that for the operand that ends them. It's only for an old table that stops at an operand.
+pub fn Baseline.cut_short_by_variable(self) -> Command? {
+  for at, example in @examples {
+    :collected(command) = example else continue
+    :works(meaning) = @before[at] else continue
+
+    // The operands are the command's last words, so any other -- comes before them.
+    operands = meaning.operands
+    if command.count(word => word == "--") > operands.count(word => word == "--") { continue }
+    if has_option_after_variables(operands) { return command }
+  }
+
+  none
+}
+
+fn has_option_after_variables(operands: [Text]) -> Bool {
+  next = operands.find_where(word => not word.starts_with("$")) else return false
+  next > 0 and operands[next].starts_with("-") and operands[next] is not "-" | "--"
+}
+
 spec fn were_parsed(known: Table, examples: [Example], all: [Outcome]) -> Bool {
   any meanings.outcomes(asked, commands) returned answered {
     asked == known

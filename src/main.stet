@@ -184,6 +184,13 @@ fn run(arguments: Arguments) -> Bool {
 
   tool = arguments.tool else "tool"
   baseline = Baseline(old_table, commands)
+  if old_table.stops_at_operand and baseline.cut_short_by_variable() is some(command) {
+    fail BadInput {
+      message: "can't check {report.command_line(tool, command)}: a variable is taken for the "
+        + "operand that ends the options, but nothing can tell what it holds, so write it out",
+    }
+  }
+
   verdicts = judge(baseline, to_try)
   io.write_stdout(report.write(tool, ranking.rank(verdicts), baseline.already_invalid()))
   verdicts.any(verdict => verdict.breaks.is_empty())

@@ -341,6 +341,13 @@ test "a variable that's taken for an operand can't hide a break" {
   ]
 }
 
+test "the same command is refused for its variable, whichever line comes first" {
+  write_tables(true, true)
+  Fs.files["jobs"] = copy each("t $A --ver -- x\nt $B -v\n", "t $B -v\nt $A --ver -- x\n").bytes
+  expect flagcheck("old new version -c jobs") == 2
+  expect Log.lines[0].starts_with("flagcheck: can't check tool '$A' --ver -- x: ")
+}
+
 test "other commands with variables are checked" {
   write_tables(true, true)
   Fs.files["jobs"] = copy """

@@ -120,7 +120,7 @@ fn describe_meaning(meaning: Meaning) -> Text {
   if parts.is_empty() { "no options or operands" } else { parts.join(", ") }
 }
 
-fn command_line(tool: Str, command: Command) -> Text {
+pub fn command_line(tool: Str, command: Command) -> Text {
   if command.is_empty() { quote(tool) } else { "{quote(tool)} {quote_all(command)}" }
 }
 
