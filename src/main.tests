@@ -441,3 +441,12 @@ test "a variable before an option is refused, and any other can't hide a break" 
       or Stdout.out.contains("1 collected")
   }
 }
+
+test "a word that isn't UTF-8 isn't blamed on a quote" {
+  Fs.files["jobs"] = copy `backup --ver $'caf\xe9'`.bytes
+  expect flagcheck("old new version -c jobs --tool backup") == 2
+  expect Stdout.out == ""
+  expect Log.lines == [
+    "flagcheck: jobs:1: a word isn't UTF-8: the escapes in each $'...' have to spell whole characters",
+  ]
+}
