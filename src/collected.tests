@@ -140,6 +140,53 @@ test "a line is split where a shell would, however its quotes and expansions nes
   expect parse("{line} | sort -r") fails BadLine { number: 1, problem: :shell_syntax }
 }
 
+// What can be inside $'...', and a word from its refusal, which is empty if there's none.
+table Escape   | text: Str     | reason: Str {
+  tab          | `\t`          | ""
+  quote        | `\'`          | ""
+  backslash    | `\\c`         | ""
+  unknown      | `\q`          | ""
+  hex          | `\xc3\xa90`   | ""
+  short_hex    | `\x9z`        | ""
+  octal        | `\0101`       | ""
+  unicode      | `\u00e9`      | ""
+  wide         | `\U0001f600`  | ""
+  latin1       | `\xe9`        | "isn't UTF-8"
+  latin1_octal | `\377`        | "isn't UTF-8"
+  surrogate    | `\ud800`      | "isn't UTF-8"
+  past_unicode | `\UFFFFFFFF`  | "isn't UTF-8"
+  zero         | `\08`         | "zero byte"
+  zero_hex     | `\x00a`       | "zero byte"
+  zero_unicode | `\u00001`     | "zero byte"
+  zero_wide    | `\U000000001` | "zero byte"
+  control      | `\cA`         | "can't be read"
+  no_digits    | `\xz`         | "can't be read"
+  no_code      | `\uz`         | "can't be read"
+  past_a_byte  | `\400`        | "can't be read"
+}
+
+test "a line is only refused for something that's wrong with it" (
+  parts: List<Part>,
+  first: Escape,
+) {
+  escapes = [first, each(Escape.all)]
+  inside = escapes.map(escape => escape.text).join("é")
+  (ending, ending_reason) =
+    each(("", ""), (` '`, "left open"), (` $'\'`, "left open"), (` \`, "left open"))
+
+  // The same text is harmless in other quotes, in an expansion and in a comment.
+  expect parse("t {spaced(parts)} \"$'{inside}'\" $\{a:-$'{inside}'} # $'{inside}'") succeeds
+
+  line = "t {spaced(parts)} $'{inside}'{ending}"
+  reasons = (escapes.map(escape => escape.reason) + [ending_reason]).filter(reason => reason != "")
+  if reasons.is_empty() {
+    expect parse(line) succeeds
+  } else {
+    expect parse(line) fails BadLine { number: 1, problem }
+      and reasons.any(reason => problem.message.contains(reason))
+  }
+}
+
 test "whichever editors wrote the commands, they're read in full or refused" (
   lines: List<editors.Line>,
 ) {
