@@ -36,6 +36,8 @@
 - In a collected command, `${...}`, and `$(...)` or backquotes within double quotes, stay in one
   word as they were written, whatever is inside. One that's left open stops the run with exit code
   2. A `$(...)` ends at its first unmatched `)`, even in a `case`.
+- A `$'...'` stops the run with exit code 2, and says why, if its escapes don't spell UTF-8 by
+  themselves, or one of them is a zero byte, is `\c`, has no digits or is above `\377`.
 - Braces stay literal, so `--{a,b}` is one word.
 - Of the commands that are refused for a variable, the first in sorted order is shown. A `--` before
   the operands rules that refusal out even if it's an option's value, so `backup --out -- $OPTS --ver`

@@ -1,5 +1,6 @@
 // Reads the real command lines that a maintainer has collected, one on each line.
 import shlex
+import unicode
 import ./glibc { Command, Word }
 
 pub table Problem | message: Str {
@@ -9,6 +10,8 @@ pub table Problem | message: Str {
   no_program      | "a command has to begin with the tool's name"
   lone_cr         | "a line has to end with LF or CR LF, but there's a CR by itself"
   zero_byte       | "a command can't have a zero byte"
+  bad_escape      | "an escape in $'...' can't be read: it's \\c, has no digits, or is above \\377"
+  not_utf8        | "a word isn't UTF-8: the escapes in each $'...' have to spell whole characters"
 }
 
 pub data BadLine { number: Int, problem: Problem }
@@ -155,7 +158,7 @@ pub proof fn order_never_refuses(a: Str, b: Str, tool: Str?) {
 // Returns none for a blank line or a comment.
 fn parse_line(line: Str) -> Call? {
   // Any line can have a byte order mark, since files may have been joined.
-  words = shlex.split(prepare_for_shlex(line.trim_prefix("\u{feff}"))) else fail Problem.open_quote
+  words = shlex.split(prepare_for_shlex(line.trim_prefix("\u{feff}"))) else fail Problem.not_utf8
   program = try words.first()
   Call { program, arguments: words[1..].map(word => Word.of(word) else fail Problem.zero_byte) }
 }
@@ -187,13 +190,14 @@ fn opened_by(c: Char, inside: Enclosure?, is_after_dollar: Bool) -> Enclosure? {
 
 // shlex only knows about quotes. So this drops the comment, and escapes what's inside an expansion,
 // which then stays in its word as it was written. It refuses `tool | sort -r`, where sort's option
-// could make the command look already invalid, and hide a break.
+// could make the command look already invalid, and hide a break. Since shlex doesn't say why it
+// refuses a line, this also refuses all that shlex would, except for a word that isn't UTF-8.
 fn prepare_for_shlex(line: Str) -> Text {
   var prepared = "", open = List<Enclosure>(), is_escaped = false, is_comment = false
 
   // The character before this one, unless it was escaped.
   var previous: Char? = ' '
-  for c in line.chars {
+  for (at, c) in unicode.char_indices(line) {
     if open.is_empty() and c == '\r' { fail Problem.lone_cr }
     if open.is_empty() and not is_escaped {
       if c == '#' and previous is some(' ' | '\t') { is_comment = true }
@@ -201,6 +205,7 @@ fn prepare_for_shlex(line: Str) -> Text {
       if c is '|' | '&' | ';' | '<' | '>' | '(' | ')' | '`' { fail Problem.shell_syntax }
     }
 
+    if is_escaped and open is [:dollar_single] { check_escape(line.bytes[at..]) }
     inside = open.last()
 
     // The second half of $$ doesn't begin anything.
@@ -232,5 +237,23 @@ fn prepare_for_shlex(line: Str) -> Text {
   }
 
   if open.any(enclosure => enclosure.is_expansion) { fail Problem.open_expansion }
+  if is_escaped or not open.is_empty() { fail Problem.open_quote }
   prepared
+}
+
+// `rest` is what follows a backslash in $'...'.
+fn check_escape(rest: [u8]) {
+  (field, radix) = match rest {
+    ['c', ..] => fail Problem.bad_escape
+    ['0'..='7', ..] => (rest.first_items(3), 8)
+    ['x', ..] => (rest[1..].first_items(2), 16)
+    ['u', ..] => (rest[1..].first_items(4), 16)
+    ['U', ..] => (rest[1..].first_items(8), 16)
+    else => return
+  }
+
+  size = field.find_where(byte => byte.to_digit(radix) is none) else field.size
+  code = field[..size].parse_digits(radix) else fail Problem.bad_escape
+  if code == 0 { fail Problem.zero_byte }
+  if radix == 8 and code > 255 { fail Problem.bad_escape }
 }
