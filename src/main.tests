@@ -450,3 +450,27 @@ test "a word that isn't UTF-8 isn't blamed on a quote" {
     "flagcheck: jobs:1: a word isn't UTF-8: the escapes in each $'...' have to spell whole characters",
   ]
 }
+
+test "letters that didn't change aren't blamed for one that did" {
+  Fs.files["old"] = copy "all none -a\nbrief none -b\nvolume required -V\n".bytes
+  Fs.files["new"] = copy "all none -a\nbrief none -b\nvariant required -V\nquiet none --?\n".bytes
+  Fs.files["jobs"] = copy "tool -aVALUE\n".bytes
+  expect flagcheck("old new quiet -c jobs") == 1
+  expect Stdout.out == """
+    Commands that silently change meaning
+
+      With --quiet:
+        tool -aVALUE  # collected
+          before: all, volume=ALUE
+          after:  all, variant=ALUE
+        tool -V VALUE
+          before: volume=VALUE
+          after:  variant=VALUE
+
+    Commands that now fail: none found
+
+    Rank  Name     Silent changes           Failures
+    1     --quiet  1 collected, 1 spelling  none
+
+    """
+}
