@@ -101,3 +101,43 @@ test "if any command breaks, so does a generated one" (
   silent = found.filter(one => one.harm() is :silent)
   expect silent.is_empty() or silent.any(one => one.example is :generated(_))
 }
+
+// V and A are also in the word that's generated as a value.
+table Letter | text: Str {
+  a          | "-a"
+  b          | "-b"
+  capital_v  | "-V"
+  capital_a  | "-A"
+}
+
+data LetterRow { argument: options.Argument, meaning: Bool }
+
+fn table_of_letters(rows: Map<Letter, LetterRow>, stops: Bool) -> Table {
+  lines = rows.map((letter, row) => "{row.meaning} {row.argument.word} {letter.text}")
+  Table { ..options.parse(lines.join("\n")), stops_at_operand: stops }
+}
+
+test "a letter is blamed just if it's gone, or its meaning or argument changed" (
+  rows: List<(Letter, LetterRow)>,
+  changes: List<(Letter, LetterRow?)>,
+  stops: Bool,
+) {
+  old_rows = Map.of_pairs(rows)
+  var new_rows = copy old_rows
+  for (letter, change) in changes {
+    if change is some(row) { new_rows[letter] = row } else { _ = new_rows.swap_remove(letter) }
+  }
+
+  baseline = Baseline(table_of_letters(old_rows, stops), [])
+  found = baseline.breaks(table_of_letters(new_rows, stops))
+  for letter, row in old_rows {
+    is_blamed = found.any(one => one.example is :generated(probe) and probe.spelling == letter.text)
+    expect is_blamed == (new_rows.get(letter) != row)
+  }
+}
+
+test "a flag that starts to take a value is a silent change, with no collected command" {
+  new_table = options.parse("all {each("required", "optional")} -a")
+  found = Baseline(options.parse("all none -a"), []).breaks(new_table)
+  expect found.any(one => one.harm() is :silent and one.example.command() == ["-aa"])
+}
