@@ -19,6 +19,7 @@
 6. Silent changes lead the report, and no name is ranked above one that does less damage.
 7. Every collected command that I'm shown, or that's counted, came from a line that names the one
    tool.
+8. If a flag starts to take a value, and that breaks a command, I'm told.
 
 ## Other rules
 - A command's meaning is its options, in order and with their values, and its operands.
@@ -43,7 +44,7 @@
   the operands rules that refusal out even if it's an option's value, so `backup --out -- $OPTS --ver`
   is checked with `$OPTS` as an operand.
 - A spelling counts at most once as a silent change and once as a failure, however many of its
-  placements break. If `-V` takes a value and changes, `-vVALUE` breaks, so `-v` counts too.
+  placements break.
 - A break that comes from another difference between the tables counts against every name that has
   it. It's shown once, unless the names give it different outcomes or glibc's messages differ.
 - The empty abbreviation, as in `--=VALUE`, isn't generated, though glibc accepts it when no two

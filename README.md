@@ -71,7 +71,8 @@ isn't `-` or `--`. So `backup --out $DIR --ver` and `backup --ver "$T" rsync -a`
 
 flagcheck also generates every *spelling* in the old table: each letter, each long name and each
 abbreviation of one. It tries each alone, with a separate or an attached value, after an operand,
-and for a letter in a run such as `-vv`. Those that break alike are listed after `also:`.
+and for a letter in a run such as `-vv`. No value is attached to a letter that takes none in the old
+table, since `-vVALUE` would be read as more letters. Those that break alike are listed after `also:`.
 
 Names are ranked by collected commands that change silently, then spellings that do, then collected
 commands that fail, and then spellings that do.
@@ -86,7 +87,8 @@ whatever the C code answers. They follow each break from there to its entry in t
   command comes from one of those lines. Which line a refusal points to is only tested.
 - **What's tried.** Unless the input is refused, every name is tried, and only the placeholders of
   its table change. Every collected command is tried, and so is every letter and abbreviation, in
-  each placement. The words that make up a placement are only tested.
+  each placement, except that a letter which takes no value never gets an attached one. The words
+  that make up a placement are only tested.
 - **What a command means.** glibc is given the table's options at their own indexes. A meaning is
   exactly the options, values and operands that it returned, in order and with any repeats.
   That C is told rightly whether a long option takes an argument is only tested.
@@ -115,5 +117,7 @@ Only tested:
 - Refusing a name that looks like a file, or a command with a variable before an option.
 - That generation is enough: in small random tables, whenever a command of one or two sample words
   breaks, a generated one does too. The known exception is `--=VALUE`, which NOTES.md describes.
+- That a letter counts just if its own meaning or argument changed, or it's gone, so long as both
+  tables agree on `stop-at-operand`.
 - That the report is true of real tools. test/real_tools.py compiles random tables into C programs,
   and checks each command, meaning, count and rank against them.

@@ -27,32 +27,47 @@ pub fn Probe.command(self) -> Command {
 
 fn is_long(spelling: Str) -> Bool { spelling.starts_with("--") }
 
-spec fn suits(placement: Placement, spelling: Word) -> Bool {
-  placement is not :in_a_run or not spelling.starts_with("--")
+// A value that's attached to such a letter would be read as more letters, as -aVALUE is -a -V ALUE.
+fn is_flag_letter(known: Table, spelling: Str) -> Bool {
+  known.shorts.any(
+    short => short.argument is :absent and spelling.bytes is ['-', byte] and byte == short.letter
+  )
 }
 
-spec fn is_tried(spelling: Word, all: [Probe]) -> Bool {
-  every placement in Placement.all {
-    if suits(placement, spelling) { all.has(Probe { spelling, placement }) }
+spec fn suits(known: Table, placement: Placement, spelling: Word) -> Bool {
+  match placement {
+    :in_a_run => not spelling.starts_with("--")
+    :joined_to_value => every short in known.shorts {
+      if spelling == "-{Char(short.letter)}" { short.argument is not :absent }
+    }
+    else => true
   }
 }
 
-// Returns every spelling in every placement that suits it.
+spec fn is_tried(known: Table, spelling: Word, all: [Probe]) -> Bool {
+  every placement in Placement.all {
+    if suits(known, placement, spelling) { all.has(Probe { spelling, placement }) }
+  }
+}
+
+// Returns every spelling in every placement that suits it, and in no other.
 pub fn generate(known: Table) -> List<Probe> {
-  claim every spelling in spellings(known) { is_tried(spelling, result) }
+  claim every spelling in spellings(known) { is_tried(known, spelling, result) }
+  claim every probe in result { suits(known, probe.placement, probe.spelling) }
 
   var probes = List<Probe>()
   all = spellings(known)
   for at, spelling in all {
-    invariant every done in all[..at] { is_tried(done, probes) }
+    invariant every done in all[..at] { is_tried(known, done, probes) }
 
     for next, placement in Placement.all {
-      invariant every done in all[..at] { is_tried(done, probes) }
+      invariant every done in all[..at] { is_tried(known, done, probes) }
       invariant every done in Placement.all[..next] {
-        if suits(done, spelling) { probes.has(Probe { spelling, placement: done }) }
+        if suits(known, done, spelling) { probes.has(Probe { spelling, placement: done }) }
       }
 
       if placement is :in_a_run and is_long(spelling) { continue }
+      if placement is :joined_to_value and is_flag_letter(known, spelling) { continue }
       probes.push(Probe { spelling, placement })
     }
   }

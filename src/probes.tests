@@ -4,7 +4,9 @@ fn lines_for(table_text: Str) -> List<Text> {
 
 expect lines_for("") == ["FILE --"]
 
-expect lines_for("a none -a")
+expect lines_for("a none -a") == ["-a", "-a VALUE", "-aa", "FILE -a", "FILE -a VALUE", "FILE --"]
+
+expect lines_for("a {each("required", "optional")} -a")
   == ["-a", "-a VALUE", "-aVALUE", "-aa", "FILE -a", "FILE -a VALUE", "FILE --"]
 
 expect lines_for("a none --a")

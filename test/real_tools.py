@@ -25,7 +25,7 @@ int main(int argc, char **argv) {
 }
 """
 ARGUMENTS = ["none", "required", "optional"]
-SPELLINGS = ["-a", "-b", "--aaa", "--abab", "--abba", "--baa"]
+SPELLINGS = ["-a", "-b", "-V", "--aaa", "--abab", "--abba", "--baa"]
 NAMES = ["a", "ab", "abb", "abc", "ba", "c"]
 WORDS = ["x", "-", "--", "-a", "-b", "-ab", "-ba", "-bx", "--a", "--aa", "--ab", "--abb=x", "--ba"]
 
@@ -74,10 +74,11 @@ def harm(new_tool, command):
 def generated(rows):
     """Returns each command that README.md says is generated, with its spelling."""
     spellings = {("FILE", "--"): "--"}
-    for _, _, whole, _ in rows:
+    for _, argument, whole, _ in rows:
         is_long = whole.startswith("--")
         for s in [whole[:end] for end in range(3, len(whole) + 1)] if is_long else [whole]:
-            joined = [(s + "=VALUE",)] if is_long else [(s + "VALUE",), (s + s[1],)]
+            attached = [] if ARGUMENTS[argument] == "none" else [(s + "VALUE",)]
+            joined = [(s + "=VALUE",)] if is_long else [*attached, (s + s[1],)]
             for command in [(s,), (s, "VALUE"), *joined, ("FILE", s), ("FILE", s, "VALUE")]:
                 spellings[command] = s
     return spellings
