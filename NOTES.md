@@ -1,12 +1,7 @@
 # Notes
 
 ## Open questions
-- SPEC.md doesn't say how a silent change weighs against a failure. Here any silent change is worse
-  than any number of failures, even if the first is only generated and the others were collected.
-  So a name that breaks 500 real commands can rank above one that only takes over an unused `--v`.
-  Should collected commands come first?
-- Should `--=VALUE` be generated? A tool whose only long option takes a value accepts it, and
-  gaining another breaks it. Now that isn't reported, since it would count against every name.
+None.
 
 ## Rules that must always hold
 1. Every break that I'm shown comes with a command that worked before, and now fails or does
@@ -31,6 +26,8 @@
 - Files are UTF-8, and their lines end with LF or CR LF. Any other CR stops the run with exit code
   2, unless it's quoted in a command. A byte order mark at the start of a line is ignored.
 - A line with `val=` never shares its `val` with a line that has none, even if they mean the same.
+- Any silent change outweighs all failures, since it's the harm that nobody notices. That holds even
+  if the change is only in a generated command, and the failures are in collected ones.
 - Names that tie share a rank, and stay in the order they were given in.
 - Collected commands with the same arguments count once, and are sorted under each heading. Those
   that were already invalid are listed, so that a mistake in the old table gets noticed.
@@ -41,8 +38,8 @@
   themselves, or one of them is a zero byte, is `\c`, has no digits or is above `\377`.
 - Braces stay literal, so `--{a,b}` is one word.
 - Of the commands that are refused for a variable, the first in sorted order is shown. A `--` before
-  the operands rules that refusal out even if it's an option's value, so `backup --out -- $OPTS --ver`
-  is checked with `$OPTS` as an operand.
+  the operands rules that refusal out even if it's an option's value, so
+  `backup --out -- $OPTS --ver` is checked with `$OPTS` as an operand.
 - A spelling counts at most once as a silent change and once as a failure, however many of its
   placements break.
 - A break that comes from another difference between the tables counts against every name that has
