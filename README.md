@@ -55,10 +55,10 @@ have a dot or a slash, write it with its two dashes, after `--`, as in `-- --htt
 ## Commands
 
 `--commands` takes a file with one command on each line, quoted as for a shell, and beginning with
-the tool's name. That's the name given to `--tool`, ignoring anything up to the last slash in either.
-The first line that differs is refused, so take off `sudo`, and leave out other programs' lines.
-Without `--tool`, every command has to match the file's first in that way, and the report says
-`tool`. So a file that's all `sudo` lines is only caught if you give `--tool`.
+the tool's name. That's the name given to `--tool`, ignoring anything up to the last slash in
+either. The first line that differs is refused, so take off `sudo`, and leave out other programs'
+lines. Without `--tool`, every command has to match the file's first in that way, and the report
+says `tool`. So a file that's all `sudo` lines is only caught if you give `--tool`.
 
 A pipe or a redirection is refused, since what follows isn't the tool's. Variables and globs aren't
 expanded, so options inside a variable are never seen.
@@ -72,7 +72,8 @@ isn't `-` or `--`. So `backup --out $DIR --ver` and `backup --ver "$T" rsync -a`
 flagcheck also generates every *spelling* in the old table: each letter, each long name and each
 abbreviation of one. It tries each alone, with a separate or an attached value, after an operand,
 and for a letter in a run such as `-vv`. No value is attached to a letter that takes none in the old
-table, since `-vVALUE` would be read as more letters. Those that break alike are listed after `also:`.
+table, since `-vVALUE` would be read as more letters. Those that break alike are listed after
+`also:`.
 
 Names are ranked by collected commands that change silently, then spellings that do, then collected
 commands that fail, and then spellings that do.
@@ -83,8 +84,9 @@ The proofs begin once each line has been read into a table or split into words, 
 whatever the C code answers. They follow each break from there to its entry in the report.
 
 - **Whose commands.** The lines of a file of commands are accepted exactly when each can be split,
-  and all the first words name one program, which is `--tool` if that's given. Each collected
-  command comes from one of those lines. Which line a refusal points to is only tested.
+  no first word looks like an option or an assignment, and they all name one program, which is
+  `--tool` if that's given. Each collected command comes from one of those lines. What looks like
+  an option or an assignment, and which line a refusal points to, are only tested.
 - **What's tried.** Unless the input is refused, every name is tried, and only the placeholders of
   its table change. Every collected command is tried, and so is every letter and abbreviation, in
   each placement, except that a letter which takes no value never gets an attached one. The words
