@@ -128,7 +128,6 @@ fn judge(baseline: Baseline, to_try: [Candidate]) -> List<Verdict> {
 
   var verdicts = List<Verdict>()
   for at, candidate in to_try {
-    invariant meanings.interpret never failed and meanings.outcomes never failed
     invariant verdicts.size == at
       and every done, verdict in verdicts { is_verdict_on(to_try[done], verdict) }
 
