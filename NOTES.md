@@ -1,7 +1,11 @@
 # Notes
 
 ## Open questions
-None.
+- Does "then by reason" mean the reasons' words, or their order in the ticket? They're sorted by
+  their words, so `may be run by another program` comes last on its line.
+- Is `/usr/bin/env` skipped, as `env` is? It is, and so are the other five, whatever their folder.
+- Should a subfolder that can't be opened be listed, or such a file that doesn't end in `.sh`? Both
+  are listed as `can't be read as a script`, since nothing can tell that they hold no calls.
 
 ## Rules that must always hold
 1. Every break that I'm shown comes with a command that worked before, and now fails or does
@@ -12,9 +16,14 @@ None.
    points to may differ.
 5. An index outside the table stops the run with an explanation, and I get no report.
 6. Silent changes lead the report, and no name is ranked above one that does less damage.
-7. Every collected command that I'm shown, or that's counted, came from a line that names the one
-   tool.
+7. Every collected command that I'm shown, or that's counted, came from a line or a script's call
+   that names the one tool.
 8. If a flag starts to take a value, and that breaks a command, I'm told.
+9. Every call that's found in a script is either tried or listed as not checked.
+10. A call gets the same verdict from a script as from `-c`, and its places are exactly where it was
+    found.
+11. Reordering or repeating my `-s` options never changes the report or the exit code.
+12. No script is ever run, and nothing that's in one stops the run.
 
 ## Other rules
 - A command's meaning is its options, in order and with their values, and its operands.
@@ -24,18 +33,19 @@ None.
   2, as does a spelling that's in a table twice. A candidate that's given twice is tried once.
 - `--commands` or `--tool` given twice stops the run with exit code 2.
 - Files are UTF-8, and their lines end with LF or CR LF. Any other CR stops the run with exit code
-  2, unless it's quoted in a command. A byte order mark at the start of a line is ignored.
+  2, unless it's quoted in a command, or is in a script, where it's an ordinary character. A byte
+  order mark at the start of a line is ignored.
 - A line with `val=` never shares its `val` with a line that has none, even if they mean the same.
 - Any silent change outweighs all failures, since it's the harm that nobody notices. That holds even
   if the change is only in a generated command, and the failures are in collected ones.
 - Names that tie share a rank, and stay in the order they were given in.
 - Collected commands with the same arguments count once, and are sorted under each heading. Those
   that were already invalid are listed, so that a mistake in the old table gets noticed.
-- In a collected command, `${...}`, and `$(...)` or backquotes within double quotes, stay in one
+- In a line from `-c`, `${...}`, and `$(...)` or backquotes within double quotes, stay in one
   word as they were written, whatever is inside. One that's left open stops the run with exit code
   2. A `$(...)` ends at its first unmatched `)`, even in a `case`.
-- A `$'...'` stops the run with exit code 2, and says why, if its escapes don't spell UTF-8 by
-  themselves, or one of them is a zero byte, is `\c`, has no digits or is above `\377`.
+- There, a `$'...'` stops the run with exit code 2, and says why, if its escapes don't spell UTF-8
+  by themselves, or one of them is a zero byte, is `\c`, has no digits or is above `\377`.
 - Braces stay literal, so `--{a,b}` is one word.
 - Of the commands that are refused for a variable, the first in sorted order is shown. A `--` before
   the operands rules that refusal out even if it's an option's value, so
@@ -46,3 +56,10 @@ None.
   it. It's shown once, unless the names give it different outcomes or glibc's messages differ.
 - The empty abbreviation, as in `--=VALUE`, isn't generated, though glibc accepts it when no two
   long options differ. In a collected command, it's checked like anything else.
+- A PATH given to `-s` is followed if it's a link. In a folder, pipes and devices are skipped.
+- A script is read as bash reads it, but its grammar isn't checked: a missing `fi` or `)`, or a
+  here-document that runs to the end, does no harm. A `[[`, a `((`, an array or a pattern's `(` that's
+  left open counts as an open quote, since it hides all that follows.
+- A script whose expansions nest over 5,000 deep can't be read. Bash itself crashes before that.
+- A call with a zero byte in a word is listed as `a word can't be read`.
+- In a script, an option or an assignment is never the tool's name, even if it ends in `/TOOL`.
