@@ -257,3 +257,9 @@ fn check_escape(rest: [u8]) {
   if code == 0 { fail Problem.zero_byte }
   if radix == 8 and code > 255 { fail Problem.bad_escape }
 }
+
+// Returns what's spelled by the inside of a $'...', or none if a line with it would be refused.
+pub fn unescape(inside: Str) -> Text? {
+  call = parse_line("$'{inside}'") catch _ { return none }
+  call?.program
+}

@@ -1,4 +1,5 @@
 import ./editors
+import ./shell
 
 test "commands are split as a shell would, without the tool's name" {
   text = """
@@ -184,6 +185,19 @@ test "a line is only refused for something that's wrong with it" (
   } else {
     expect parse(line) fails BadLine { number: 1, problem }
       and reasons.any(reason => problem.message.contains(reason))
+  }
+}
+
+test "a script's words are those of the same line here, or both are unreadable" (
+  parts: List<Part>,
+  escapes: List<Escape>,
+) {
+  line = "backup {spaced(parts)} $\"a\" $'{escapes.map(escape => escape.text).join("é")}'"
+  [words] = shell.commands(line, "backup") else panic("the line has one call")
+  if words.all(word => word.is_readable) {
+    expect parse(line) == [words[1..].map(word => Word(word.text))]
+  } else {
+    expect parse(line) fails BadLine { .. }
   }
 }
 
