@@ -58,8 +58,8 @@
   long options differ. In a collected command, it's checked like anything else.
 - A PATH given to `-s` is followed if it's a link. In a folder, pipes and devices are skipped.
 - A script is read as bash reads it, but its grammar isn't checked: a missing `fi` or `)`, or a
-  here-document that runs to the end, does no harm. A `[[`, a `((`, an array or a pattern's `(` that's
-  left open counts as an open quote, since it hides all that follows.
+  here-document that runs to the end, does no harm. A `[[`, an array or a pattern's `(` that's left
+  open counts as an open quote, since it hides all that follows.
 - A script whose expansions nest over 4,000 deep can't be read. Bash itself crashes before that.
 - A call with a zero byte in a word is listed as `a word can't be read`.
 - In a script, an option or an assignment is never the tool's name, even if it ends in `/TOOL`.

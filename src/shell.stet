@@ -53,7 +53,14 @@ fn Token.is_descriptor(self) -> Bool {
   @text.bytes.all(byte => byte.is_digit())
 }
 
-type Reader { text: [u8], at: Size = 0, line: Size, wanted: Str, found: List<List<Token>> = [] }
+type Reader {
+  text: [u8],
+  at: Size = 0,
+  line: Size,
+  wanted: Str,
+  found: List<List<Token>> = [],
+  not_arithmetic: Set<Int> = Set(),  // Trying a (( twice would double the time at each depth.
+}
 
 fn Reader.peek(self) -> u8? { @text.get(@at) }
 
@@ -108,17 +115,47 @@ fn Reader.skip_blanks(edit self) {
   }
 }
 
+// Skips blanks, comments and line breaks.
+fn Reader.skip_lines(edit self) {
+  @skip_blanks()
+  while @eat("\n") { @skip_blanks() }
+}
+
+// A keyword only counts where a command could begin.
+const openers =
+  "\{ ! [[ if while until for select case function coproc".words().map(word => Text(word))
+
+const keywords = openers + ["}", "then", "elif", "else", "fi", "do", "done", "esac"]
+
+fn Reader.sees_keyword(self, keyword: Str) -> Bool {
+  end = @end_of(keyword) else return false
+  word_enders.has(@text.get(@past_continuations(end)) else '\n')
+}
+
+fn Reader.eat_keyword(edit self, keyword: Str) -> Bool { @sees_keyword(keyword) and @eat(keyword) }
+
+fn Reader.sees_compound(self) -> Bool {
+  @sees("(") or openers.any(keyword => @sees_keyword(keyword))
+}
+
 // Reads to the end of the text, or else past the ) that ends a substitution.
 fn Reader.read_commands(edit self, is_substitution: Bool) {
-  var subshells = 0
+  var subshells = 0, open_cases = 0
   loop {
-    @skip_blanks()
+    @skip_lines()
     if @peek() is none and not is_substitution { return }
+    if @eat_arithmetic("((") or @eat_prefix_of_compound() { continue }
 
     if @eat("(") {
       subshells += 1
     } else if @eat(")") {
       if subshells > 0 { subshells -= 1 } else if is_substitution { return }
+    } else if open_cases > 0 and (@eat(";;&") or @eat(";;") or @eat(";&")) {
+      @read_patterns()
+    } else if keywords.first_where(word => @sees_keyword(word)) is some(keyword) {
+      if keyword == "case" { open_cases += 1 }
+      if keyword == "esac" and open_cases > 0 { open_cases -= 1 }
+      @read_header(keyword)
     } else if @sees_word() or @redirection() is not none {
       @read_simple_command()
     } else {
@@ -127,22 +164,136 @@ fn Reader.read_commands(edit self, is_substitution: Bool) {
   }
 }
 
+// Passes over `time` or `coproc NAME`, if a compound command follows.
+fn Reader.eat_prefix_of_compound(edit self) -> Bool {
+  (start, line) = (@at, @line)
+  if @eat_keyword("time") {
+    @skip_blanks()
+    while @eat_keyword("-p") or @eat_keyword("--") { @skip_blanks() }
+  } else if @eat_keyword("coproc") {
+    @skip_blanks()
+    if not @sees_compound() { @skip_name() }
+    @skip_blanks()
+  } else {
+    return false
+  }
+
+  if @sees_compound() { return true }
+  @at = start
+  @line = line
+  false
+}
+
+fn Reader.skip_name(edit self) {
+  while @peek() is some(byte) and name_bytes.has(byte) { _ = @next() }
+}
+
+// Reads a keyword, and any words after it that aren't a command.
+fn Reader.read_header(edit self, keyword: Str) {
+  _ = @eat(keyword)
+  @skip_blanks()
+  match keyword {
+    "function" => _ = @read_word(:other)
+    "for" | "select" => if not @eat_arithmetic("((") and @eat_subject() { @skip_words() }
+    "case" => if @eat_subject() { @read_patterns() }
+    "[[" => @read_condition()
+    else => {}
+  }
+}
+
+// Reads the word after `for` or `case`, and returns whether `in` followed it.
+fn Reader.eat_subject(edit self) -> Bool {
+  _ = @read_word(:other)
+  @skip_lines()
+  @eat_keyword("in")
+}
+
+fn Reader.skip_words(edit self) {
+  @skip_blanks()
+  while @sees_word() {
+    _ = @read_word(:other)
+    @skip_blanks()
+  }
+}
+
+fn Reader.read_patterns(edit self) {
+  @skip_lines()
+  if @sees_keyword("esac") { return }
+
+  _ = @eat("(")
+  @skip_words()
+  while @eat("|") { @skip_words() }
+  _ = @eat(")")
+}
+
+fn Reader.read_condition(edit self) {
+  loop {
+    @skip_lines()
+    if @eat_keyword("]]") { return }
+
+    if not @sees_word() {
+      _ = @next()
+    } else if @eat_keyword("=~") {
+      @skip_blanks()
+      if not @sees_keyword("]]") { _ = @read_word(:regex) }
+    } else {
+      _ = @read_word(:other)
+    }
+  }
+}
+
+fn Reader.eat_arithmetic(edit self, opener: Str) -> Bool {
+  if not @sees(opener) or @not_arithmetic.has(@at) { return false }
+
+  (start, line, count) = (@at, @line, @found.size)
+  _ = @eat(opener)
+  is_arithmetic = @reaches_end_of_arithmetic() catch LeftOpen(_) { false }
+  if is_arithmetic { return true }
+
+  @not_arithmetic.add(start)
+  @at = start
+  @line = line
+  @found.truncate(count)
+  false
+}
+
+// A (( begins commands instead if they have a comment, or the two aren't closed together, as in
+// ((a); b).
+fn Reader.reaches_end_of_arithmetic(edit self) -> Bool {
+  var depth = 1
+  while depth > 0 {
+    if @eat_expansion(:as_if_quoted) { continue }
+
+    match @next() {
+      ' ' | '\t' | '\n' if @peek() == '#' => return false
+      '(' => depth += 1
+      ')' => depth -= 1
+      byte => @skip_quoted_by(byte)
+    }
+  }
+
+  @eat(")")
+}
+
 fn Reader.read_simple_command(edit self) {
-  var words = List<Token>()
+  var words = List<Token>(), position = Position.leading
   loop {
     @skip_blanks()
     if @sees_word() {
-      word = @read_word()
-      if not (@peek() is some('<' | '>') and word.is_descriptor()) { words.push(word) }
+      word = @read_word(position)
+      if @peek() is some('<' | '>') and word.is_descriptor() { continue }
+      if not word.is_assignment { position = :argument }
+      words.push(word)
     } else if @redirection() is some(end) {
       @advance_to(end)
       @skip_blanks()
-      _ = @read_word()
+      _ = @read_word(:other)
     } else {
       break
     }
   }
 
+  if words.size == 1 and @sees("(") { return }  // A function is being defined.
   if words.any(word => word.text.ends_with(@wanted)) { @found.push(words) }
 }
 
@@ -162,13 +313,14 @@ fn Reader.sees_word(self) -> Bool {
   @peek() is some(byte) and (not word_enders.has(byte) or @sees("<(") or @sees(">("))
 }
 
-fn Reader.read_word(edit self) -> Token {
+// Where a word stands. One is leading if only assignments come before it in its command.
+type Position = leading | argument | regex | other
+
+fn Reader.read_word(edit self, position: Position) -> Token {
   start = @at
   var word = Token { line: @line }, bytes = List<u8>()
   loop {
     @advance_to(@past_continuations(@at))
-    if not @sees_word() { break }
-
     part_start = @at
     if @peek() is some('\'' | '"' | '\\') or @sees("$'") { word.is_quoted = true }
     if @eat("$'") {
@@ -182,16 +334,43 @@ fn Reader.read_word(edit self) -> Token {
       bytes.append(@read_double_quoted('"'))
     } else if @eat("\\") {
       bytes.push(if @peek() is none { '\\' } else { @next() })
-    } else if @eat_expansion(:unquoted) {
+    } else if @eat_expansion(:unquoted) or @eat_brackets(start, position) {
       bytes.extend(@since(part_start))
-    } else {
+    } else if @sees_word() or (position is :regex and @sees("|")) {
       bytes.push(@next())
+    } else {
+      break
     }
   }
 
   word.text = text_of(bytes)
   word.is_assignment = word.text.has('=') and is_assignment(@since(start).replace("\\\n", ""))
   word
+}
+
+// Passes over brackets that are part of the word at `start`, as in a[i + 1]=b, a=(b c) or @(a|b).
+fn Reader.eat_brackets(edit self, start: Size, position: Position) -> Bool {
+  if @peek() is not some('(' | '[') { return false }
+
+  previous = @since(start).last()
+  if position is :leading and is_name(@since(start)) and @eat("[") {
+    @read_enclosed(']', :as_if_quoted)
+  } else if (position is :regex or previous is some('?' | '*' | '+' | '@' | '!')) and @eat("(") {
+    @read_enclosed(')', :as_if_quoted)
+  } else if position is :leading | :argument and previous == '=' and @eat("(") {
+    @read_array()
+  } else {
+    return false
+  }
+
+  true
+}
+
+fn Reader.read_array(edit self) {
+  loop {
+    @skip_lines()
+    if @sees_word() { _ = @read_word(:other) } else if @next() == ')' { return }
+  }
 }
 
 fn text_of(take bytes: List<u8>) -> Text {
@@ -234,11 +413,14 @@ fn Reader.eat_expansion(edit self, context: Context) -> Bool {
   max_depth 4001  // Running out of stack would stop the whole run. The last call finds nothing.
 
   if @peek() is not some('$' | '`' | '<' | '>') { return false }
+  if @eat_arithmetic("$((") { return true }
 
   if @eat("$(") or (context is :unquoted and (@eat("<(") or @eat(">("))) {
     @read_commands(is_substitution: true)
   } else if @eat("$\{") {
     @read_parameter(context)
+  } else if @eat("$[") {
+    @read_enclosed(']', :as_if_quoted)
   } else if @eat("`") {
     @read_backquoted(context)
   } else {
@@ -253,7 +435,8 @@ fn Reader.read_parameter(edit self, context: Context) {
 
   // In "${a:-'$(b)'}", b is run, but in "${a#'$(b)'}" it isn't.
   _ = @eat("!") or @eat("@") or @eat("*")
-  while @peek() is some(byte) and name_bytes.has(byte) { _ = @next() }
+  @skip_name()
+  if @eat("[") { @read_enclosed(']', :as_if_quoted) }
   has_default = ["-", "=", "+", ":-", ":=", ":+"].any(operator => @sees(operator))
   @read_enclosed('}', :as_if_quoted, expands_single_quotes: has_default)
 }
@@ -270,18 +453,22 @@ fn Reader.read_enclosed(
     if @eat_expansion(context) { continue }
 
     match @next() {
-      '$' if @peek() == '\'' => {
-        _ = @next()
-        _ = @read_single_quoted(has_escapes: true)
-      }
       '\'' if expands_single_quotes => _ = @read_double_quoted('\'')
-      '\'' => _ = @read_single_quoted(has_escapes: false)
-      '"' => _ = @read_double_quoted('"')
-      '\\' => _ = @next()
       '(' if closer == ')' => depth += 1
       '[' if closer == ']' => depth += 1
-      byte => if byte == closer { depth -= 1 }
+      byte => if byte == closer { depth -= 1 } else { @skip_quoted_by(byte) }
     }
+  }
+}
+
+// Skips whatever is quoted by `byte`, which was just read.
+fn Reader.skip_quoted_by(edit self, byte: u8) {
+  match byte {
+    '$' => if @eat("'") { _ = @read_single_quoted(has_escapes: true) }
+    '\'' => _ = @read_single_quoted(has_escapes: false)
+    '"' => _ = @read_double_quoted('"')
+    '\\' => _ = @next()
+    else => {}
   }
 }
 

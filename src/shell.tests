@@ -64,3 +64,67 @@ test "any quoted words are read back" (words: List<Word>) {
   command: List<Text> = ["T"] + plain.map(word => Text(word))
   expect words_of(shlex.join(command)) == [command]
 }
+
+// Bash runs a command that's put in place of the % in any of these, and never runs `T no`.
+const nestings: List<Text> = [
+  "if %; then :; fi",
+  "if false; then :; elif ! %; then :; fi",
+  "if false\nthen :\nelse %\nfi >f",
+  "while %; do break; done",
+  "until false; do %; break; done",
+  "for T in T no; do %; done",
+  "for T\nin do T no\ndo %; done",
+  "for T do %; done",
+  "for ((T = 0; T < 1 << 1; T++)) do %; done",
+  `select T in T no; { %; }`,
+  "case T in T) %;; esac",
+  "case in in\n(T | in) :;&\n# it's\nif|T) :;;& @(a|T)|*) %\nesac",
+  "case T in esac; %",
+  `T() { %; }`,
+  "T ( )\n( % )",
+  `function T { %; }`,
+  `function T() { %; }`,
+  `time -p { %; }`,
+  "time ( % )",
+  `coproc T { %; }`,
+  "!( % )",
+  "[[ T < no && ( T == no ||\n T =~ ^(T| #)|]]$ ) ]] || %",
+  "[[ -n $( % ) ]]",
+  "(( T << $( % ) ))",
+  "((:; % ); : )",
+  ": $((:; % ); : ) $(( T <(1) )) $[T << 1]",
+  "a=(T no # it's\n $( % ))",
+  "declare -a a+=(\nT no\n); a[1 << T ]=b; %",
+  ": !(T|no) \"$( % )\"",
+  `: ${a:-"$( % )"} <(:)`,
+]
+
+test "a command is found once, on its own line, however it's nested" (choices: List<u8>) {
+  var script = each(nestings).replace("%", "T yes")
+  for choice in choices {
+    script = nestings[Int(choice) % nestings.size].replace("%", script)
+  }
+
+  line = script.cut_text("T yes").0.count("\n") + 1
+  expect found("{script}\nT last") == ["{line}: T yes", "{script.count("\n") + 2}: T last"]
+}
+
+test "a keyword is an ordinary word unless it's unquoted and comes first" {
+  expect found(`T if } done; "if" T; A=b do T; iffy T; time T; coproc T`)
+    == [`1: T if } done`, "1: if T", "1: A=b do T", "1: iffy T", "1: time T", "1: T"]
+}
+
+test "a mistake in the grammar hides no command" {
+  expect found(
+    "{each("fi", ")", "(", "((a", "if a", "a;;", "case", "for", "a >", "case a in esac;;")}\nT a"
+  ) == ["2: T a"]
+}
+
+expect found("{each("[[ a", "$((a", "a=(", "a[", "a @(", "$[")}\nT a") fails LeftOpen {}
+
+expect found("((a # it's\nT b # it's\n) )") == ["2: T b"]
+expect found("((:; a=(b # it's\n$(case a in # it's\na) T b;; esac)) ) )") == ["3: T b"]
+
+test "parentheses that only look like arithmetic don't take forever" {
+  expect found("{"$((: ".repeat(100)}$(T a){") )".repeat(100)}") == ["1: T a"]
+}
