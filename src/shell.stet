@@ -53,12 +53,15 @@ fn Token.is_descriptor(self) -> Bool {
   @text.bytes.all(byte => byte.is_digit())
 }
 
+data HereDocument { delimiter: Token, strips_tabs: Bool }
+
 type Reader {
   text: [u8],
   at: Size = 0,
   line: Size,
   wanted: Str,
   found: List<List<Token>> = [],
+  pending: List<HereDocument> = [],  // Their text begins on the next line.
   not_arithmetic: Set<Int> = Set(),  // Trying a (( twice would double the time at each depth.
 }
 
@@ -115,10 +118,13 @@ fn Reader.skip_blanks(edit self) {
   }
 }
 
-// Skips blanks, comments and line breaks.
-fn Reader.skip_lines(edit self) {
+// Skips blanks, comments and line breaks, and reads any here-documents that follow one.
+fn Reader.skip_lines(edit self, is_substitution: Bool = false) {
   @skip_blanks()
-  while @eat("\n") { @skip_blanks() }
+  while @eat("\n") {
+    for document in replace(edit @pending, []) { @read_here_document(document, is_substitution) }
+    @skip_blanks()
+  }
 }
 
 // A keyword only counts where a command could begin.
@@ -142,7 +148,7 @@ fn Reader.sees_compound(self) -> Bool {
 fn Reader.read_commands(edit self, is_substitution: Bool) {
   var subshells = 0, open_cases = 0
   loop {
-    @skip_lines()
+    @skip_lines(is_substitution)
     if @peek() is none and not is_substitution { return }
     if @eat_arithmetic("((") or @eat_prefix_of_compound() { continue }
 
@@ -245,7 +251,7 @@ fn Reader.read_condition(edit self) {
 fn Reader.eat_arithmetic(edit self, opener: Str) -> Bool {
   if not @sees(opener) or @not_arithmetic.has(@at) { return false }
 
-  (start, line, count) = (@at, @line, @found.size)
+  (start, line, count, pending) = (@at, @line, @found.size, @pending)
   _ = @eat(opener)
   is_arithmetic = @reaches_end_of_arithmetic() catch LeftOpen(_) { false }
   if is_arithmetic { return true }
@@ -254,6 +260,7 @@ fn Reader.eat_arithmetic(edit self, opener: Str) -> Bool {
   @at = start
   @line = line
   @found.truncate(count)
+  @pending = pending
   false
 }
 
@@ -284,10 +291,8 @@ fn Reader.read_simple_command(edit self) {
       if @peek() is some('<' | '>') and word.is_descriptor() { continue }
       if not word.is_assignment { position = :argument }
       words.push(word)
-    } else if @redirection() is some(end) {
-      @advance_to(end)
-      @skip_blanks()
-      _ = @read_word(:other)
+    } else if @redirection() is some(operator) {
+      @read_redirection(operator)
     } else {
       break
     }
@@ -298,15 +303,69 @@ fn Reader.read_simple_command(edit self) {
 }
 
 // Each comes before any that it begins with.
-const redirections: List<Text> = ["<<<", "<&", "<>", "<", ">>", ">&", ">|", ">", "&>>", "&>"]
+const redirections: List<Text> = [
+  "<<<", "<<-", "<<", "<&", "<>", "<", ">>", ">&", ">|", ">", "&>>", "&>",
+]
 
-// Returns where a redirection's operator ends, if one comes next.
-fn Reader.redirection(self) -> Size? {
-  for operator in redirections {
-    if @end_of(operator) is some(end) { return end }
+// Returns a redirection's operator, if one comes next.
+fn Reader.redirection(self) -> Text? { redirections.first_where(operator => @sees(operator)) }
+
+fn Reader.read_redirection(edit self, operator: Str) {
+  _ = @eat(operator)
+  @skip_blanks()
+  count = @found.size
+  target = @read_word(:other)
+  if operator is "<<" | "<<-" {
+    @found.truncate(count)  // A delimiter isn't expanded.
+    @pending.push(HereDocument { delimiter: target, strips_tabs: operator == "<<-" })
+  }
+}
+
+fn Reader.read_here_document(edit self, document: HereDocument, is_substitution: Bool) {
+  delimiter = document.delimiter
+  first_line = @line
+  var body = List<u8>()
+  while @peek() is not none {
+    while document.strips_tabs and @peek() == '\t' { _ = @next() }
+
+    // Bash lets a substitution end on the delimiter's line.
+    if is_substitution and @sees_before_parenthesis(delimiter.text) and @eat(delimiter.text) {
+      break
+    }
+
+    start = @at
+    if @read_line(joins_lines: not delimiter.is_quoted) == delimiter.text.bytes { break }
+    body.extend(@since(start))
   }
 
-  none
+  if delimiter.is_quoted { return }
+
+  var inner = Reader { text: body, line: first_line, wanted: @wanted }
+  while inner.peek() is not none {
+    if inner.eat_expansion(:as_if_quoted) { continue }
+    if inner.next() == '\\' and inner.peek() is not none { _ = inner.next() }
+  }
+
+  @found.append(take inner.found)
+}
+
+fn Reader.sees_before_parenthesis(self, expected: Str) -> Bool {
+  var end = @end_of(expected) else return false
+  while @text.get(end) is some(' ' | '\t') { end += 1 }
+  @text.get(end) == ')'
+}
+
+fn Reader.read_line(edit self, joins_lines: Bool) -> List<u8> {
+  var bytes = List<u8>()
+  loop {
+    if joins_lines { @advance_to(@past_continuations(@at)) }
+    if @peek() is none { return bytes }
+
+    byte = @next()
+    if byte == '\n' { return bytes }
+    bytes.push(byte)
+    if byte == '\\' and @peek() == '\\' { bytes.push(@next()) }
+  }
 }
 
 fn Reader.sees_word(self) -> Bool {
@@ -416,7 +475,9 @@ fn Reader.eat_expansion(edit self, context: Context) -> Bool {
   if @eat_arithmetic("$((") { return true }
 
   if @eat("$(") or (context is :unquoted and (@eat("<(") or @eat(">("))) {
+    outer = replace(edit @pending, [])  // A line break in here doesn't begin their text.
     @read_commands(is_substitution: true)
+    @pending = outer + @pending
   } else if @eat("$\{") {
     @read_parameter(context)
   } else if @eat("$[") {

@@ -88,6 +88,7 @@ const nestings: List<Text> = [
   "time ( % )",
   `coproc T { %; }`,
   "!( % )",
+  ": <<A <<-'B'\nT no\nA\n$(T no)\n\tB\n%",
   "[[ T < no && ( T == no ||\n T =~ ^(T| #)|]]$ ) ]] || %",
   "[[ -n $( % ) ]]",
   "(( T << $( % ) ))",
@@ -127,4 +128,29 @@ expect found("((:; a=(b # it's\n$(case a in # it's\na) T b;; esac)) ) )") == ["3
 
 test "parentheses that only look like arithmetic don't take forever" {
   expect found("{"$((: ".repeat(100)}$(T a){") )".repeat(100)}") == ["1: T a"]
+}
+
+test "only the expansions in a here-document hold commands" {
+  expect found("a <<END | T a\nT no\nit's # \"$(T b) \\$(T no)\n'`T c`'\n END\nEND)\nEND\nT d")
+    == ["1: T a", "3: T b", "4: T c", "8: T d"]
+}
+
+test "a here-document whose delimiter has any quotes holds no commands" {
+  expect found("a << {each("'END'", `"END"`, `\END`, `E""ND`)}\n$(T no) '\\\nEND\nT a")
+    == ["4: T a"]
+}
+
+test "a here-document ends where bash ends it" {
+  expect found("a <<A\nb\\\nA\nT no\\\\\nA\nT a") == ["6: T a"]
+  expect found("a <<A\n\tA\nT no\nA\nT a") == ["5: T a"]
+  expect found("a <<''\nT no\n\nT a") == ["4: T a"]
+  expect found("a <<$(T)\nT no\n$(T)\nT a") == ["4: T a"]
+  expect found("a <<A\nT no\n$(T a)") == ["3: T a"]
+  expect found("a $(b <<A\n)\nA{each("", " ", "\n")}); T a").size == 1
+}
+
+test "here-documents and substitutions nest" {
+  expect found("a <<A $(b\nT a)\nT no\nA\nT b") == ["2: T a", "5: T b"]
+  expect found("a <<-A\n\t$(b <<B\n\tT no $(T a)\n\tB\n\tT b)\n\tA") == ["3: T a", "5: T b"]
+  expect found("((a <<A\nit's\nA\nT a) )") == ["4: T a"]
 }
