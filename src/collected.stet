@@ -81,7 +81,7 @@ pub fn parse(text: Str, tool: Str? = none) -> List<Command> {
 
 fn can_be_program(word: Str) -> Bool { not word.starts_with("-") and not word.has('=') }
 
-fn without_folder(program: Str) -> Str {
+pub fn without_folder(program: Str) -> Str {
   claim not result.has('/')
   claim result == program or program.bytes.ends_with(['/'] + result.bytes)
 
