@@ -84,15 +84,19 @@ pub fn Baseline.already_invalid(self) -> List<(Command, Text)> {
 pub fn Baseline.cut_short_by_variable(self) -> Command? {
   for at, example in @examples {
     :collected(command) = example else continue
-    :works(meaning) = @before[at] else continue
-
-    // The operands are the command's last words, so any other -- comes before them.
-    operands = meaning.operands
-    if command.count(word => word == "--") > operands.count(word => word == "--") { continue }
-    if has_option_after_variables(operands) { return command }
+    if is_cut_short_by_variable(command, @before[at]) { return command }
   }
 
   none
+}
+
+pub fn is_cut_short_by_variable(command: Command, before: Outcome) -> Bool {
+  :works(meaning) = before else return false
+
+  // The operands are the command's last words, so any other -- comes before them.
+  operands = meaning.operands
+  command.count(word => word == "--") <= operands.count(word => word == "--")
+    and has_option_after_variables(operands)
 }
 
 fn has_option_after_variables(operands: [Text]) -> Bool {

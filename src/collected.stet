@@ -108,28 +108,28 @@ spec fn name_one_tool(lines: [Str], tool: Str?) -> Bool {
   }
 }
 
-fn distinct_in_order(take commands: List<Command>) -> List<Command> {
+pub fn distinct_in_order<T: Ordered + Copy>(take items: List<T>) -> List<T> {
   claim result.strictly_sorted((a, b) => a < b)
-  claim every command: Command { result.has(command) == (old commands).has(command) }
+  claim every item: T { result.has(item) == (old items).has(item) }
 
-  // Commands are totally ordered, so sorting puts any repeats side by side.
-  prove every a in commands {
-    every b in commands { not (a < b and b < a) }
+  // The items are totally ordered, so sorting puts any repeats side by side.
+  prove every a in items {
+    every b in items { not (a < b and b < a) }
   }
 
-  prove every a in commands {
-    every b in commands { a < b or b < a or a == b }
+  prove every a in items {
+    every b in items { a < b or b < a or a == b }
   }
 
-  prove every a in commands {
-    every b in commands {
-      every c in commands { not (a < c) or a < b or b < c }
+  prove every a in items {
+    every b in items {
+      every c in items { not (a < c) or a < b or b < c }
     }
   }
 
-  commands.sort()
-  commands.dedup()
-  commands
+  items.sort()
+  items.dedup()
+  items
 }
 
 spec fn gives(line: Str, command: Command) -> Bool {

@@ -1,0 +1,73 @@
+// Gathers what was found in the scripts: the calls to try, their places, and what can't be checked.
+import ./breaks
+import ./calls { Sighting }
+import ./collected { distinct_in_order }
+import ./glibc { Command }
+import ./meanings
+import ./options { Table }
+
+// A file's name needn't be UTF-8. There are no sightings if it can't be read.
+pub data Script { file: List<u8>, sightings: List<(Size, Sighting)>? }
+
+pub data Place { file: List<u8>, line: Size }
+pub Place is Ordered
+pub const whole_file = 0  // This stands in for a line.
+
+pub type Survey {
+  pub readonly scripts_read: Size,
+  pub readonly calls_checked: Size,
+  pub readonly places: Map<Command, List<Place>>,
+  pub readonly unchecked: List<(Place, Text)>,
+}
+
+pub fn Survey.new(old_table: Table, scripts: [Script]) -> Survey {
+  all = scripts.flat_map(script => script.placed())
+  hidden = hidden_by_variables(old_table, all)
+
+  var places = Map<Command, List<Place>>(), unchecked = List<(Place, Text)>(), calls_checked = 0
+  for (place, sighting) in all {
+    match sighting {
+      :call(command) if not hidden.has(command) => {
+        places.get_or_insert(command, []).push(place)
+        calls_checked += 1
+      }
+      :call(_) => unchecked.push((place, calls.Reason.variable.message))
+      :unchecked(reason) => unchecked.push((place, reason.message))
+    }
+  }
+
+  Survey {
+    scripts_read: scripts.count(script => script.sightings is not none),
+    calls_checked,
+    places,
+    unchecked: distinct_in_order(unchecked),
+  }
+}
+
+// Returns the commands to try, which are `listed` and the calls.
+pub fn Survey.commands_with(self, listed: [Command]) -> List<Command> {
+  distinct_in_order(listed + @places.keys())
+}
+
+pub fn Survey.places_of(self, command: Command) -> List<Place> {
+  distinct_in_order(@places.get(command) else [])
+}
+
+fn Script.placed(self) -> List<(Place, Sighting)> {
+  all = @sightings else [(whole_file, Sighting.unchecked(:unreadable_script))]
+  all.map(((line, sighting)) => (Place { file: @file, line }, sighting))
+}
+
+// Returns the calls that would be refused for a variable, if they were in a file of commands.
+fn hidden_by_variables(old_table: Table, all: [(Place, Sighting)]) -> Set<Command> {
+  var hidden = Set<Command>()
+  if not old_table.stops_at_operand { return hidden }
+
+  commands =
+    all.filter_map(((_, sighting)) => if sighting is :call(command) { copy command } else { none })
+  for at, before in meanings.outcomes(old_table, commands) {
+    if breaks.is_cut_short_by_variable(commands[at], before) { hidden.add(commands[at]) }
+  }
+
+  hidden
+}
