@@ -10,6 +10,8 @@ import ./meanings { WrongAnswer }
 import ./options { Table }
 import ./ranking { Verdict }
 import ./report
+import ./scripts
+import ./survey { Survey }
 
 // Shows which commands would fail or change meaning if a tool gained an option, and which name for
 // it does the least harm. Each NAME, such as version, takes the place of --? in the PROPOSED table.
@@ -18,7 +20,9 @@ data Arguments {
   proposed_table: cli.File,
   names: List<Text>,
   commands: cli.File?,  // real command lines, one on each line
-  tool: Text?,          // the tool's name, which every command has to begin with
+  // a shell script, or a folder of them, in which to find the tool's calls
+  scripts: List<cli.File>,
+  tool: Text?,  // the tool's name, which every command has to begin with
 }
 
 Arguments is cli.Cli {
@@ -26,6 +30,7 @@ Arguments is cli.Cli {
   proposed_table as "PROPOSED",
   names as "NAME",
   commands as "-c --commands FILE",
+  scripts as "-s --scripts PATH",
   tool as "--tool TOOL"
 }
 
@@ -53,6 +58,15 @@ fn read_commands(file: cli.File, tool: Str?) -> List<Command> {
 
     fail BadInput { message: "{file.text()}:{number}: {reason}" }
   }
+}
+
+// Returns none if no scripts were given.
+fn survey_scripts(arguments: Arguments, old_table: Table) -> Survey? {
+  if arguments.scripts.is_empty() { return none }
+
+  tool = arguments.tool
+    else fail BadInput { message: "--scripts needs --tool, to know whose calls to find" }
+  Survey(old_table, scripts.read_all(arguments.scripts, tool))
 }
 
 // A file that was taken for a name would break nothing, and so win the ranking.
@@ -179,7 +193,9 @@ fn run(arguments: Arguments) -> Bool {
   }
 
   to_try = candidates(read_table(arguments.proposed_table), arguments.names)
-  commands = if arguments.commands is some(file) { read_commands(file, arguments.tool) } else { [] }
+  listed = if arguments.commands is some(file) { read_commands(file, arguments.tool) } else { [] }
+  in_scripts = survey_scripts(arguments, old_table)
+  commands = if in_scripts is some(found) { found.commands_with(listed) } else { listed }
 
   tool = arguments.tool else "tool"
   baseline = Baseline(old_table, commands)
@@ -191,7 +207,9 @@ fn run(arguments: Arguments) -> Bool {
   }
 
   verdicts = judge(baseline, to_try)
-  io.write_stdout(report.write(tool, ranking.rank(verdicts), baseline.already_invalid()))
+  io.write_stdout(
+    report.write(tool, ranking.rank(verdicts), baseline.already_invalid(), in_scripts)
+  )
   verdicts.any(verdict => verdict.breaks.is_empty())
 }
 

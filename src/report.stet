@@ -1,18 +1,20 @@
 // Writes the report: silent changes, then failures, then what wasn't counted, then the ranking.
 import printf
 import shlex
+import system
 import unicode
 import ./breaks { Harm }
 import ./findings { Finding }
 import ./glibc { Command }
 import ./meanings { Meaning, Outcome }
 import ./ranking { Verdict }
+import ./survey { Place, Survey }
 
 // `ranked` has the least damage first. `invalid` has the commands that the old table rejects.
-pub fn write(tool: Str, ranked: [Verdict], invalid: [(Command, Text)]) -> Text {
+pub fn write(tool: Str, ranked: [Verdict], invalid: [(Command, Text)], scripts: Survey?) -> Text {
   // The whole section on silent changes leads, and the one on failures comes next.
-  claim any breaks_section(_, _, first_ranked, first_harm) returned first {
-    any breaks_section(_, _, second_ranked, second_harm) returned second {
+  claim any breaks_section(_, _, first_ranked, first_harm, _) returned first {
+    any breaks_section(_, _, second_ranked, second_harm, _) returned second {
       first_ranked == ranked
         and first_harm is :silent
         and second_ranked == ranked
@@ -22,18 +24,23 @@ pub fn write(tool: Str, ranked: [Verdict], invalid: [(Command, Text)]) -> Text {
   }
 
   var sections: List<Text> = [
-    breaks_section("Commands that silently change meaning", tool, ranked, :silent),
-    breaks_section("Commands that now fail", tool, ranked, :failure),
+    breaks_section("Commands that silently change meaning", tool, ranked, :silent, scripts),
+    breaks_section("Commands that now fail", tool, ranked, :failure, scripts),
   ]
-  if not invalid.is_empty() { sections.push(invalid_section(tool, invalid)) }
+  if not invalid.is_empty() { sections.push(invalid_section(tool, invalid, scripts)) }
+  if scripts is some(found) {
+    if not found.unchecked.is_empty() { sections.push(unchecked_section(found.unchecked)) }
+    sections.push("Scripts read: {found.scripts_read}. Calls checked: {found.calls_checked}.\n")
+  }
+
   sections.push(ranking_section(ranked))
   sections.join("\n")
 }
 
-fn breaks_section(title: Str, tool: Str, ranked: [Verdict], harm: Harm) -> Text {
+fn breaks_section(title: Str, tool: Str, ranked: [Verdict], harm: Harm, scripts: Survey?) -> Text {
   // No finding is left out, however many there are.
   claim every group in findings.groups(ranked, harm) {
-    every finding in group.findings { result.contains(finding_lines(tool, finding)) }
+    every finding in group.findings { result.contains(finding_lines(tool, finding, scripts)) }
   }
 
   groups = findings.groups(ranked, harm)
@@ -44,13 +51,13 @@ fn breaks_section(title: Str, tool: Str, ranked: [Verdict], harm: Harm) -> Text 
     is_shared_by_all = ranked.size > 1 and group.labels.size == ranked.size
     names: Text = if is_shared_by_all { "any of the names" } else { group.labels.join(" or ") }
     text.add("\n  With {names}:\n")
-    for finding in group.findings { text.add(finding_lines(tool, finding)) }
+    for finding in group.findings { text.add(finding_lines(tool, finding, scripts)) }
   }
 
   text
 }
 
-fn finding_lines(tool: Str, finding: Finding) -> Text {
+fn finding_lines(tool: Str, finding: Finding, scripts: Survey?) -> Text {
   example = finding.shown.example
   note = if example is :collected(_) { "  # collected" } else { "" }
   var text = "    {command_line(tool, example.command())}{note}\n"
@@ -61,16 +68,38 @@ fn finding_lines(tool: Str, finding: Finding) -> Text {
     text.add("      also:   {similar.join(", ")}\n")
   }
 
+  if example is :collected(command) { text.add(places_line(command, scripts)) }
   text
 }
 
-fn invalid_section(tool: Str, invalid: [(Command, Text)]) -> Text {
+fn invalid_section(tool: Str, invalid: [(Command, Text)], scripts: Survey?) -> Text {
   var text = "Collected commands that were already invalid, and don't count\n\n"
   for (command, reason) in invalid {
     text.add("    {command_line(tool, command)}\n      before: {describe(:rejected(reason))}\n")
+    text.add(places_line(command, scripts))
   }
 
   text
+}
+
+// It's empty unless the command is in a script.
+fn places_line(command: Command, scripts: Survey?) -> Text {
+  places = scripts?.places_of(command) else []
+  if places.is_empty() { return "" }
+  "      at:     {places.map(place => describe_place(place)).join(", ")}\n"
+}
+
+fn unchecked_section(unchecked: [(Place, Text)]) -> Text {
+  var text = "Places in scripts that weren't checked\n\n"
+  for (place, reason) in unchecked { text.add(unchecked_line(place, reason)) }
+  text
+}
+
+fn unchecked_line(place: Place, reason: Str) -> Text { "    {describe_place(place)}: {reason}\n" }
+
+fn describe_place(place: Place) -> Text {
+  file = if place.file.utf8() is some(name) { quote(name) } else { quote_with_escapes(place.file) }
+  if place.line == survey.whole_file { file } else { "{file}:{place.line}" }
 }
 
 fn ranking_section(ranked: [Verdict]) -> Text {
@@ -136,11 +165,11 @@ fn quote(word: Str) -> Text {
   shlex.quote(word)
 }
 
-fn quote_with_escapes(word: Str) -> Text {
+fn quote_with_escapes(word: [u8]) -> Text {
   var text = "$'"
-  for c in word.chars {
+  for c in system.decode_file_name(word).chars {
     if c.is_unsafe_to_print() or c is '\'' | '\\' {
-      for byte in "{c}".bytes { text.add("\\x{Int(byte).hex(2)}") }
+      for byte in system.raw_name_bytes("{c}") { text.add("\\x{Int(byte).hex(2)}") }
     } else {
       text.push_char(c)
     }

@@ -7,7 +7,7 @@ fn report_on(old_text: Str, proposed: Str, names: [Str], collected: [Command]) -
     Verdict("--{name}", baseline.breaks(options.parse(proposed).with_name(name)))
   })
 
-  write("tool", ranking.rank(verdicts), baseline.already_invalid())
+  write("tool", ranking.rank(verdicts), baseline.already_invalid(), none)
 }
 
 test "silent changes lead, and the ranking comes last" {
@@ -98,6 +98,9 @@ expect describe(:works(Meaning {})) == "no options or operands"
 expect not describe(:rejected("unrecognized option '--\u{1b}[2J'")).has('\u{1b}')
 
 expect quote("it's\n\u{1b}[2J") == `$'it\x27s\x0a\x1b[2J'`
+
+expect quote("\u{10fee9}") == `$'\xf4\x8f\xbb\xa9'`
+expect describe_place(Place { file: concat(["é", [0xe9]]), line: 3 }) == `$'é\xe9':3`
 
 test "a quoted word reads back, and is safe to print" (word: glibc.Word) {
   expect shlex.split(quote(word)) == [word]
