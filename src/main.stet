@@ -62,6 +62,9 @@ fn read_commands(file: cli.File, tool: Str?) -> List<Command> {
 
 // Returns none if no scripts were given.
 fn survey_scripts(arguments: Arguments, old_table: Table) -> Survey? {
+  claim if succeeds { (result is none) == arguments.scripts.is_empty() }
+  claim if meanings.outcomes failed _ { fails WrongAnswer }
+
   if arguments.scripts.is_empty() { return none }
 
   tool = arguments.tool
@@ -160,8 +163,24 @@ fn run(arguments: Arguments) -> Bool {
 
   // Every collected command and every candidate is tried, and what's printed is the report on them.
   claim before Baseline.new(_, tried) {
-    arguments.commands is none
-      or any read_commands(_, tool) returned all { tool == arguments.tool and tried == all }
+    arguments.commands is none or any read_commands(_, tool) returned all {
+      tool == arguments.tool
+        and if arguments.scripts.is_empty() {
+          tried == all
+        } else {
+          any Survey.commands_with(_, given) returned joined { given == all and tried == joined }
+        }
+    }
+  }
+
+  claim before Baseline.new(known, tried) {
+    any survey_scripts(_, its_table) returned surveyed {
+      its_table == known
+        and (surveyed is none
+          or any Survey.commands_with(source, _) returned joined {
+            surveyed == source and tried == joined
+          })
+    }
   }
 
   claim before judge(_, tried) {
@@ -172,8 +191,9 @@ fn run(arguments: Arguments) -> Bool {
     any judge returned all { verdicts == all }
   }
 
-  claim before report.write(_, ranked, invalid) {
+  claim before report.write(_, ranked, invalid, shown) {
     (any ranking.rank returned all { ranked == all })
+      and (any survey_scripts returned surveyed { shown == surveyed })
       and any Baseline.already_invalid returned all { invalid == all }
   }
 

@@ -90,6 +90,8 @@ fn places_line(command: Command, scripts: Survey?) -> Text {
 }
 
 fn unchecked_section(unchecked: [(Place, Text)]) -> Text {
+  claim every (place, reason) in unchecked { result.contains(unchecked_line(place, reason)) }
+
   var text = "Places in scripts that weren't checked\n\n"
   for (place, reason) in unchecked { text.add(unchecked_line(place, reason)) }
   text

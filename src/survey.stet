@@ -21,8 +21,37 @@ pub type Survey {
 }
 
 pub fn Survey.new(old_table: Table, scripts: [Script]) -> Survey {
+  claim if succeeds {
+    meanings.interpret never failed and meanings.outcomes never failed
+  }
+
   all = scripts.flat_map(script => script.placed())
-  hidden = hidden_by_variables(old_table, all)
+  gather(
+    all,
+    hidden_by_variables(old_table, all),
+    scripts.count(script => script.sightings is not none),
+  )
+}
+
+pub spec fn Survey.has_call(self, command: Command, place: Place) -> Bool {
+  @places.get(command) is some(its) and its.has(place)
+}
+
+fn gather(all: [(Place, Sighting)], hidden: Set<Command>, scripts_read: Size) -> Survey {
+  // Nothing that was found goes missing: it's to be tried, or its place is listed as not checked.
+  claim every (place, sighting) in all {
+    (sighting is :call(command) and result.has_call(command, place))
+      or any (listed, _) in result.unchecked { listed == place }
+  }
+
+  // A call's places are exactly where it was found.
+  claim every command: Command, place: Place {
+    result.has_call(command, place)
+      == (all.has((place, :call(command))) and not hidden.has(command))
+  }
+
+  claim every _, its in result.places { not its.is_empty() }
+  claim result.unchecked.strictly_sorted((a, b) => a < b)
 
   var places = Map<Command, List<Place>>(), unchecked = List<(Place, Text)>(), calls_checked = 0
   for (place, sighting) in all {
@@ -36,20 +65,23 @@ pub fn Survey.new(old_table: Table, scripts: [Script]) -> Survey {
     }
   }
 
-  Survey {
-    scripts_read: scripts.count(script => script.sightings is not none),
-    calls_checked,
-    places,
-    unchecked: distinct_in_order(unchecked),
-  }
+  Survey { scripts_read, calls_checked, places, unchecked: distinct_in_order(unchecked) }
 }
 
 // Returns the commands to try, which are `listed` and the calls.
 pub fn Survey.commands_with(self, listed: [Command]) -> List<Command> {
+  claim result.strictly_sorted((a, b) => a < b)
+  claim every command: Command {
+    result.has(command) == (listed.has(command) or @places.has(command))
+  }
+
   distinct_in_order(listed + @places.keys())
 }
 
 pub fn Survey.places_of(self, command: Command) -> List<Place> {
+  claim result.strictly_sorted((a, b) => a < b)
+  claim every place: Place { result.has(place) == @has_call(command, place) }
+
   distinct_in_order(@places.get(command) else [])
 }
 
