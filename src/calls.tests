@@ -44,3 +44,18 @@ test "a word that can't be read only matters in a call" {
 
 expect find(`$'\xe9'/t -v`, "t") == [(1, :unchecked(:unreadable_word))]
 expect find("t -v\n{each("'", "$(".repeat(5000))}", "t") is none
+
+const scraps = "t -v é \\ ' \" ` $ $' $( $(( $\{ $[ ( ) (( [ ] [[ ]] =~ \{ } < > <( << <<- ; ;; & | # a= @ case in esac for time coproc function"
+
+test "no jumble of shell syntax stops the run, or loses a call that comes before it" (
+  choices: List<(u8, u8)>,
+) {
+  pieces = scraps.words().list()
+  var script = "t -v\n"
+  for (piece, gap) in choices {
+    script.add(pieces[Int(piece) % pieces.size])
+    script.add(["", " ", "\n", "\\\n"][Int(gap) % 4])
+  }
+
+  if find(script, "t") is some(all) { expect all[..1] == one_call }
+}

@@ -858,3 +858,11 @@ test "reordering or repeating -s doesn't change a byte" (paths: List<ScriptPath>
   rng.shuffle(edit shuffled)
   expect (flagcheck("{start} {shuffled.join(" ")}"), copy Stdout.out) == in_order
 }
+
+test "a wrong answer about a script's call stops the run too" {
+  write_tables(true, true)
+  Fs.write_file("a.sh", "backup --ver\n")
+  Glibc.parse.answer_next([glibc.Answer.accepted([:long(2, none)])])
+  expect flagcheck("old new version --tool backup -s a.sh") == 3
+  expect Stdout.out == ""
+}
