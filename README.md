@@ -78,6 +78,43 @@ table, since `-vVALUE` would be read as more letters. Those that break alike are
 Names are ranked by collected commands that change silently, then spellings that do, then collected
 commands that fail, and then spellings that do.
 
+## Scripts
+
+`-s` or `--scripts` finds the tool's calls in shell scripts, without running them. It may be
+repeated, works with or without `-c`, and needs `--tool`. A file is read whatever its name. A folder
+is searched at every depth, skipping links, for files that end in `.sh` or whose `#!` line runs
+`sh`, `bash` or `dash`, directly or by `env`.
+
+    tmp/main example/old.txt example/proposed.txt version --tool backup --scripts example/jobs
+
+Each call is then a collected command, and its entry ends with all its places:
+
+        backup --ver /home  # collected
+          before: verbose, operand /home
+          after:  option '--ver' is ambiguous; possibilities: '--verbose' '--version'
+          at:     example/jobs/nightly.sh:2, example/jobs/nightly.sh:3
+    ...
+    Places in scripts that weren't checked
+
+        example/jobs/nightly.sh:6: may be run by another program
+
+    Scripts read: 1. Calls checked: 2.
+
+Calls are found wherever bash could run them, including inside `$(...)`, `<(...)` and backquotes.
+Redirections and leading assignments are dropped. So are `sudo`, `env`, `exec`, `command`, `nohup`
+and `time`, unless the next word begins with `-`. Expansions stay as they were written. **Calls
+through a variable, an alias or a string, as in `sh -c 'backup --ver'`, aren't seen.**
+
+A PATH that can't be opened is refused. These are only listed, and don't affect the ranking or the
+exit code:
+
+- `may be run by another program`: the tool is another program's argument, and a later one begins
+  with `-`.
+- `a variable may hide options`: `-c` would refuse the call under `stop-at-operand`, as above.
+- `a word can't be read`: the call has a `$'...'` that `-c` would refuse.
+- `can't be read as a script`: the file isn't UTF-8, leaves a quote or an expansion open, or was
+  found in a folder and can't be opened. Nothing else is taken from it.
+
 ## What's proved, and what's tested
 
 The proofs begin once each line has been read into a table or split into words, and hold for
@@ -85,8 +122,12 @@ whatever the C code answers. They follow each break from there to its entry in t
 
 - **Whose commands.** The lines of a file of commands are accepted exactly when each can be split,
   no first word looks like an option or an assignment, and they all name one program, which is
-  `--tool` if that's given. Each collected command comes from one of those lines. What looks like
+  `--tool` if that's given. Each command from `-c` comes from one of those lines. What looks like
   an option or an assignment, and which line a refusal points to, are only tested.
+- **Calls in scripts.** Each call that was found is tried, or else its place is on the list of those
+  that weren't checked. The places kept for one that's tried are exactly where it was found. Both
+  lists are sorted and have no repeats. Which calls are left unchecked, the two counts, and how all
+  of this is written in the report are only tested.
 - **What's tried.** Unless the input is refused, every name is tried, and only the placeholders of
   its table change. Every collected command is tried, and so is every letter and abbreviation, in
   each placement, except that a letter which takes no value never gets an attached one. The words
@@ -116,6 +157,10 @@ whatever the C code answers. They follow each break from there to its entry in t
 Only tested:
 - The C wrapper, and that reordering the collected commands doesn't change a byte of the report.
 - Reading a line of a table or splitting a command, and which file is used for which table.
+- Finding scripts, and the calls in them and their lines. test/real_bash.py has bash run random
+  scripts, and checks that the report has just the calls that it made.
+- That a call gets the same verdict from a script as from `-c`, and that reordering or repeating
+  `-s` doesn't change a byte of the report.
 - Refusing a name that looks like a file, or a command with a variable before an option.
 - That generation is enough: in small random tables, whenever a command of one or two sample words
   breaks, a generated one does too. The known exception is `--=VALUE`, which NOTES.md describes.
