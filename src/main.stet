@@ -64,6 +64,11 @@ fn read_commands(file: cli.File, tool: Str?) -> List<Command> {
 fn survey_scripts(arguments: Arguments, old_table: Table) -> Survey? {
   claim if succeeds { (result is none) == arguments.scripts.is_empty() }
   claim if meanings.outcomes failed _ { fails WrongAnswer }
+  claim if succeeds and result is some(surveyed) {
+    any scripts.read_all returned all {
+      any Survey.new(_, given) returned made { given == all and made == surveyed }
+    }
+  }
 
   if arguments.scripts.is_empty() { return none }
 

@@ -25,12 +25,30 @@ pub fn Survey.new(old_table: Table, scripts: [Script]) -> Survey {
     meanings.interpret never failed and meanings.outcomes never failed
   }
 
+  // All that's in the scripts is gathered, each with its own file and line, and nothing else is.
+  claim if succeeds {
+    any gather(given, _, _) returned made { made == result and are_placed(scripts, given) }
+  }
+
   all = scripts.flat_map(script => script.placed())
   gather(
     all,
     hidden_by_variables(old_table, all),
     scripts.count(script => script.sightings is not none),
   )
+}
+
+spec fn are_placed(scripts: [Script], all: [(Place, Sighting)]) -> Bool {
+  every place: Place, sighting: Sighting {
+    all.has((place, sighting)) == any script in scripts { script.has(place, sighting) }
+  }
+}
+
+spec fn Script.has(self, place: Place, sighting: Sighting) -> Bool {
+  place.file == @file and match @sightings {
+    some(all) => all.has((place.line, sighting))
+    none => place.line == whole_file and sighting is :unchecked(:unreadable_script)
+  }
 }
 
 pub spec fn Survey.has_call(self, command: Command, place: Place) -> Bool {
@@ -86,6 +104,10 @@ pub fn Survey.places_of(self, command: Command) -> List<Place> {
 }
 
 fn Script.placed(self) -> List<(Place, Sighting)> {
+  claim every place: Place, sighting: Sighting {
+    result.has((place, sighting)) == @has(place, sighting)
+  }
+
   all = @sightings else [(whole_file, Sighting.unchecked(:unreadable_script))]
   all.map(((line, sighting)) => (Place { file: @file, line }, sighting))
 }
