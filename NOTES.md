@@ -1,11 +1,13 @@
 # Notes
 
 ## Open questions
-- Does "then by reason" mean the reasons' words, or their order in the ticket? They're sorted by
-  their words, so `may be run by another program` comes last on its line.
-- Is `/usr/bin/env` skipped, as `env` is? It is, and so are the other five, whatever their folder.
-- Should a subfolder that can't be opened be listed, or such a file that doesn't end in `.sh`? Both
-  are listed as `can't be read as a script`, since nothing can tell that they hold no calls.
+- What should `--brief` show if a break depends on an operand? If the tool starts to stop at
+  operands, `backup /home -v` breaks, but `backup -v` doesn't. If `-v` starts to take a value,
+  `backup -v /home` changes silently, but `backup -v` fails. Rule 1 outranks the ticket, so such a
+  command keeps its whole entry, with its operands. It's only shortened if the shorter command
+  breaks too, with the same `before:` and `after:`, under each name in the heading.
+- Should a shortened `after:` leave out a value that has become an operand? It does, so if `--out`
+  stops taking a value, `backup --out a` has `before: output=a` and `after:  output`.
 
 ## Rules that must always hold
 1. Every break that I'm shown comes with a command that worked before, and now fails or does
@@ -24,6 +26,8 @@
     found.
 11. Reordering or repeating my `-s` options never changes the report or the exit code.
 12. No script is ever run, and nothing that's in one stops the run.
+13. `--brief` never changes the ranking or the exit code.
+14. Every place in the full report is in the brief one, under the same heading.
 
 ## Other rules
 - A command's meaning is its options, in order and with their values, and its operands.
@@ -57,9 +61,15 @@
 - The empty abbreviation, as in `--=VALUE`, isn't generated, though glibc accepts it when no two
   long options differ. In a collected command, it's checked like anything else.
 - A PATH given to `-s` is followed if it's a link. In a folder, pipes and devices are skipped.
+- In a folder, whatever can't be opened is listed as `can't be read as a script`, even a subfolder
+  or a file that doesn't end in `.sh`, since nothing can tell that it holds no calls.
+- Places that weren't checked are sorted by file, by line, and then by their reasons' words.
+- `sudo`, `env`, `exec`, `command`, `nohup` and `time` are skipped whatever their folder.
 - A script is read as bash reads it, but its grammar isn't checked: a missing `fi` or `)`, or a
   here-document that runs to the end, does no harm. A `[[`, an array or a pattern's `(` that's left
   open counts as an open quote, since it hides all that follows.
 - A script whose expansions nest over 4,000 deep can't be read. Bash itself crashes before that.
 - A call with a zero byte in a word is listed as `a word can't be read`.
 - In a script, an option or an assignment is never the tool's name, even if it ends in `/TOOL`.
+- With `--brief`, collected entries still come before generated ones, and are sorted by the words
+  that are shown. An entry's count is of different commands, however many places each has.
