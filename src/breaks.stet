@@ -61,6 +61,12 @@ pub fn Baseline.breaks(self, new_table: Table) -> List<Break> {
   compare(@examples, @before, outcomes(new_table, @examples))
 }
 
+// Returns the breaks among just these commands, with no generated ones.
+pub fn among(commands: [Command], old_table: Table, new_table: Table) -> List<Break> {
+  examples = commands.map(command => Example.collected(command))
+  compare(examples, outcomes(old_table, examples), outcomes(new_table, examples))
+}
+
 // Returns the collected commands that the old table rejects, each with glibc's reason.
 pub fn Baseline.already_invalid(self) -> List<(Command, Text)> {
   claim every command: Command, reason: Text {
