@@ -4,6 +4,7 @@ import cli
 import io
 import system
 import ./breaks { Baseline }
+import ./brief { Brief }
 import ./collected
 import ./glibc { Command }
 import ./meanings { WrongAnswer }
@@ -23,6 +24,8 @@ data Arguments {
   // a shell script, or a folder of them, in which to find the tool's calls
   scripts: List<cli.File>,
   tool: Text?,  // the tool's name, which every command has to begin with
+  // leave operands out of the collected commands, and merge those that are then the same
+  brief: Bool,
 }
 
 Arguments is cli.Cli {
@@ -159,6 +162,17 @@ fn judge(baseline: Baseline, to_try: [Candidate]) -> List<Verdict> {
   verdicts
 }
 
+fn try_shortened(old_table: Table, to_try: [Candidate], verdicts: [Verdict]) -> Brief {
+  require verdicts.size == to_try.size
+
+  var shortened = Brief()
+  for at, verdict in verdicts {
+    shortened.try_shortened(verdict, old_table, to_try[at].named_table)
+  }
+
+  shortened
+}
+
 // Prints the report, and returns whether some candidate breaks nothing.
 fn run(arguments: Arguments) -> Bool {
   // There's no report once an answer from the C code has been refused.
@@ -196,7 +210,7 @@ fn run(arguments: Arguments) -> Bool {
     any judge returned all { verdicts == all }
   }
 
-  claim before report.write(_, ranked, invalid, shown) {
+  claim before report.write(_, ranked, invalid, shown, _) {
     (any ranking.rank returned all { ranked == all })
       and (any survey_scripts returned surveyed { shown == surveyed })
       and any Baseline.already_invalid returned all { invalid == all }
@@ -232,8 +246,9 @@ fn run(arguments: Arguments) -> Bool {
   }
 
   verdicts = judge(baseline, to_try)
+  shortened = if arguments.brief { try_shortened(old_table, to_try, verdicts) } else { none }
   io.write_stdout(
-    report.write(tool, ranking.rank(verdicts), baseline.already_invalid(), in_scripts)
+    report.write(tool, ranking.rank(verdicts), baseline.already_invalid(), in_scripts, shortened)
   )
   verdicts.any(verdict => verdict.breaks.is_empty())
 }

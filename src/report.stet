@@ -4,6 +4,7 @@ import shlex
 import system
 import unicode
 import ./breaks { Harm }
+import ./brief { Brief, Entry }
 import ./findings { Finding }
 import ./glibc { Command }
 import ./meanings { Meaning, Outcome }
@@ -11,10 +12,17 @@ import ./ranking { Verdict }
 import ./survey { Place, Survey }
 
 // `ranked` has the least damage first. `invalid` has the commands that the old table rejects.
-pub fn write(tool: Str, ranked: [Verdict], invalid: [(Command, Text)], scripts: Survey?) -> Text {
+// `brief` is none for the full report.
+pub fn write(
+  tool: Str,
+  ranked: [Verdict],
+  invalid: [(Command, Text)],
+  scripts: Survey?,
+  brief: Brief?,
+) -> Text {
   // The whole section on silent changes leads, and the one on failures comes next.
-  claim any breaks_section(_, _, first_ranked, first_harm, _) returned first {
-    any breaks_section(_, _, second_ranked, second_harm, _) returned second {
+  claim any breaks_section(_, _, first_ranked, first_harm, _, _) returned first {
+    any breaks_section(_, _, second_ranked, second_harm, _, _) returned second {
       first_ranked == ranked
         and first_harm is :silent
         and second_ranked == ranked
@@ -24,8 +32,8 @@ pub fn write(tool: Str, ranked: [Verdict], invalid: [(Command, Text)], scripts: 
   }
 
   var sections: List<Text> = [
-    breaks_section("Commands that silently change meaning", tool, ranked, :silent, scripts),
-    breaks_section("Commands that now fail", tool, ranked, :failure, scripts),
+    breaks_section("Commands that silently change meaning", tool, ranked, :silent, scripts, brief),
+    breaks_section("Commands that now fail", tool, ranked, :failure, scripts, brief),
   ]
   if not invalid.is_empty() { sections.push(invalid_section(tool, invalid, scripts)) }
   if scripts is some(found) {
@@ -37,10 +45,28 @@ pub fn write(tool: Str, ranked: [Verdict], invalid: [(Command, Text)], scripts: 
   sections.join("\n")
 }
 
-fn breaks_section(title: Str, tool: Str, ranked: [Verdict], harm: Harm, scripts: Survey?) -> Text {
+fn breaks_section(
+  title: Str,
+  tool: Str,
+  ranked: [Verdict],
+  harm: Harm,
+  scripts: Survey?,
+  brief: Brief?,
+) -> Text {
   // No finding is left out, however many there are.
   claim every group in findings.groups(ranked, harm) {
-    every finding in group.findings { result.contains(finding_lines(tool, finding, scripts)) }
+    every finding in group.findings {
+      if brief is none or finding.shown.example is :generated(_) {
+        result.contains(finding_lines(tool, finding, scripts))
+      }
+    }
+  }
+
+  // In a brief report, the collected commands have these entries instead.
+  claim if brief is some(shortened) {
+    every group in findings.groups(ranked, harm) {
+      every entry in shortened.entries(group) { result.contains(entry_lines(tool, entry, scripts)) }
+    }
   }
 
   groups = findings.groups(ranked, harm)
@@ -51,7 +77,15 @@ fn breaks_section(title: Str, tool: Str, ranked: [Verdict], harm: Harm, scripts:
     is_shared_by_all = ranked.size > 1 and group.labels.size == ranked.size
     names: Text = if is_shared_by_all { "any of the names" } else { group.labels.join(" or ") }
     text.add("\n  With {names}:\n")
-    for finding in group.findings { text.add(finding_lines(tool, finding, scripts)) }
+    if brief is some(shortened) {
+      for entry in shortened.entries(group) { text.add(entry_lines(tool, entry, scripts)) }
+    }
+
+    for finding in group.findings {
+      if brief is none or finding.shown.example is :generated(_) {
+        text.add(finding_lines(tool, finding, scripts))
+      }
+    }
   }
 
   text
@@ -61,30 +95,45 @@ fn finding_lines(tool: Str, finding: Finding, scripts: Survey?) -> Text {
   example = finding.shown.example
   note = if example is :collected(_) { "  # collected" } else { "" }
   var text = "    {command_line(tool, example.command())}{note}\n"
-  text.add("      before: {describe_meaning(finding.shown.before)}\n")
-  text.add("      after:  {describe(finding.shown.after)}\n")
+  text.add(outcome_lines(finding.shown.before, finding.shown.after))
   if not finding.similar.is_empty() {
     similar = finding.similar.map(probe => quote_all(probe.command()))
     text.add("      also:   {similar.join(", ")}\n")
   }
 
-  if example is :collected(command) { text.add(places_line(command, scripts)) }
+  if example is :collected(command) { text.add(places_line([command], scripts)) }
   text
+}
+
+fn entry_lines(tool: Str, entry: Entry, scripts: Survey?) -> Text {
+  note: Text = if entry.commands.size == 1 {
+    "collected"
+  } else {
+    "{entry.commands.size} collected"
+  }
+
+  "    {command_line(tool, entry.shown.command)}  # {note}\n"
+    + outcome_lines(entry.shown.before, entry.shown.after)
+    + places_line(entry.commands, scripts)
+}
+
+fn outcome_lines(before: Meaning, after: Outcome) -> Text {
+  "      before: {describe_meaning(before)}\n      after:  {describe(after)}\n"
 }
 
 fn invalid_section(tool: Str, invalid: [(Command, Text)], scripts: Survey?) -> Text {
   var text = "Collected commands that were already invalid, and don't count\n\n"
   for (command, reason) in invalid {
     text.add("    {command_line(tool, command)}\n      before: {describe(:rejected(reason))}\n")
-    text.add(places_line(command, scripts))
+    text.add(places_line([command], scripts))
   }
 
   text
 }
 
-// It's empty unless the command is in a script.
-fn places_line(command: Command, scripts: Survey?) -> Text {
-  places = scripts?.places_of(command) else []
+// It's empty unless one of the commands is in a script.
+fn places_line(commands: [Command], scripts: Survey?) -> Text {
+  places = scripts?.places_of(commands) else []
   if places.is_empty() { return "" }
   "      at:     {places.map(place => describe_place(place)).join(", ")}\n"
 }

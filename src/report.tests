@@ -7,7 +7,7 @@ fn report_on(old_text: Str, proposed: Str, names: [Str], collected: [Command]) -
     Verdict("--{name}", baseline.breaks(options.parse(proposed).with_name(name)))
   })
 
-  write("tool", ranking.rank(verdicts), baseline.already_invalid(), none)
+  write("tool", ranking.rank(verdicts), baseline.already_invalid(), none, none)
 }
 
 test "silent changes lead, and the ranking comes last" {

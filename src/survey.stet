@@ -96,11 +96,13 @@ pub fn Survey.commands_with(self, listed: [Command]) -> List<Command> {
   distinct_in_order(listed + @places.keys())
 }
 
-pub fn Survey.places_of(self, command: Command) -> List<Place> {
+pub fn Survey.places_of(self, commands: [Command]) -> List<Place> {
   claim result.strictly_sorted((a, b) => a < b)
-  claim every place: Place { result.has(place) == @has_call(command, place) }
+  claim every place: Place {
+    result.has(place) == any command in commands { @has_call(command, place) }
+  }
 
-  distinct_in_order(@places.get(command) else [])
+  distinct_in_order(commands.flat_map(command => @places.get(command) else []))
 }
 
 fn Script.placed(self) -> List<(Place, Sighting)> {

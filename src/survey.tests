@@ -11,8 +11,8 @@ test "a repeated call is tried once, and has each of its places once, in order" 
     survey_of("all none -a", [("a", "\nt -a; t '-a'{"\n".repeat(8)}t -a"), ("B", "t -x\n\nt -a")])
   expect (found.scripts_read, found.calls_checked) == (2, 5)
   expect found.commands_with([["-a"], ["-b"]]) == [["-a"], ["-b"], ["-x"]]
-  expect found.places_of(["-a"]) == [place("B", 3), place("a", 2), place("a", 10)]
-  expect found.places_of(["-b"]) == []
+  expect found.places_of([["-a"]]) == [place("B", 3), place("a", 2), place("a", 10)]
+  expect found.places_of([["-b"]]) == []
 }
 
 test "what isn't checked is sorted by place and then by reason, without repeats" {
