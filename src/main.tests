@@ -173,13 +173,14 @@ table Sample | line: Str {
 test "reordering the collected commands doesn't change a byte" (samples: List<Sample>, seed: u64) {
   var lines = samples.map(sample => sample.line)
   Fs.files["commands"] = lines.join("\n").into_bytes()
-  expect flagcheck("old new ver version -c commands") == 1
+  arguments = "old new ver version -c commands {each("", "--brief")}"
+  expect flagcheck(arguments) == 1
   first_report = copy Stdout.out
 
   var rng = random.new(seed)
   rng.shuffle(edit lines)
   Fs.files["commands"] = lines.join("\n").into_bytes()
-  expect flagcheck("old new ver version -c commands") == 1
+  expect flagcheck(arguments) == 1
   expect Stdout.out == first_report
 }
 
@@ -851,7 +852,7 @@ table ScriptPath | text: Str {
 test "reordering or repeating -s doesn't change a byte" (paths: List<ScriptPath>, seed: u64) {
   write_odd_scripts()
   given = Set.of(paths).map(path => "-s {path.text}") + [each("", "-s jobs/secret.sh")]
-  start = "old new ver version --tool backup"
+  start = "old new ver version --tool backup {each("", "--brief")}"
   in_order = (flagcheck("{start} {given.join(" ")}"), copy Stdout.out)
 
   var rng = random.new(seed), shuffled = given + paths.map(path => "--scripts {path.text}")
@@ -1132,4 +1133,77 @@ test "--brief changes nothing if no command breaks" {
 test "--brief takes no value" {
   expect flagcheck("old new version --brief=yes") == 2
   expect flagcheck("old new --brief about") == 0
+}
+
+test "a brief report keeps the operands that a break depends on" {
+  write_tables(false, true)
+  Fs.write_file("a.sh", "backup /home -v\nbackup --ver /home\nbackup --ver /srv\n")
+  expect flagcheck("old new ver --tool backup -s a.sh --brief") == 1
+  expect Stdout.out.starts_with("""
+    Commands that silently change meaning
+
+      With --ver:
+        backup --ver  # 2 collected
+          before: verbose
+          after:  version
+          at:     a.sh:2, a.sh:3
+        backup /home -v  # collected
+          before: verbose, operand /home
+          after:  operand /home, operand -v
+          at:     a.sh:1
+
+    """)
+}
+
+test "a value that becomes an operand is left out of a brief after:" {
+  write_tables(false, false)
+  Fs.write_file("jobs", "backup --out a /home\n")
+  expect flagcheck("old new out --tool backup -c jobs --brief") == 1
+  expect Stdout.out.contains(
+    "    backup --out a  # collected\n      before: output=a\n      after:  version\n"
+  )
+}
+
+// Returns each place in the report with its section and heading, and the lines that aren't part of
+// a collected command's break.
+fn read_report() -> (Set<Text>, List<Text>) {
+  var places = Set<Text>(), others = List<Text>(), section = "", heading = "", is_collected = false
+  for line in Stdout.out.utf8_lossy().lines() {
+    if not line.starts_with(" ") and not line.is_empty() { section = line }
+    if line.starts_with("  With ") { heading = line }
+    if not line.starts_with("      ") { is_collected = line.contains("  # ") }
+    if not is_collected { others.push(line) }
+    if line.strip_prefix("      at:     ") is some(all) {
+      for place in all.split_text(", ") { places.add("{section} {heading} {place}") }
+    }
+  }
+
+  (places, others)
+}
+
+test "--brief keeps each place under its heading, and changes only collected breaks" (
+  calls: List<List<Piece>>,
+  old_stops: Bool,
+  new_stops: Bool,
+) {
+  write_tables(old_stops, new_stops)
+  lines = calls.map(pieces => "backup {pieces.first_items(4).map(piece => piece.text).join(" ")}")
+  Fs.write_file("a.sh", lines.join("\n"))
+  arguments = "old new ver version out quiet --tool backup -s a.sh"
+  full = (flagcheck(arguments), read_report())
+  expect (flagcheck("{arguments} --brief"), read_report()) == full
+}
+
+test "a wrong answer about a shortened command stops the run too" {
+  Fs.write_file("jobs", "tool --ver x\n")
+  expect flagcheck("old new version -c jobs") == 1
+
+  // The same answers are given again, and the next one is about `tool --ver`.
+  for call in copy Glibc.parse.calls {
+    Glibc.parse.answer_next(call.result else panic("it was answered"))
+  }
+
+  Glibc.parse.answer_next([glibc.Answer.accepted([:long(2, none)])])
+  expect flagcheck("old new version -c jobs --brief") == 3
+  expect Stdout.out == ""
 }
