@@ -13,3 +13,7 @@ cat > expected <<'END'
 10    --x1000      50 collected, 1 spelling  1 spelling
 END
 tail -n 2 report | diff expected -
+
+"$PROGRAM" old proposed x1000 x1001-low a b c d e f g h --commands commands --brief > report
+tail -n 2 report | diff expected -
+[ "$(grep -c '^    tool --x100[01] value  # 50 collected$' report)" -eq 2 ]

@@ -35,3 +35,10 @@ Rank  Name       Silent changes  Failures
 END
 tail -n 9 report | diff expected -
 [ "$(grep -o '\.sh:[0-9]' report | wc -l)" -eq 100003 ]
+
+"$PROGRAM" old proposed version quiet --tool backup --scripts jobs --brief > report
+tail -n 9 report | diff expected -
+[ "$(grep collected$ report)" = '    backup --ver  # 50004 collected' ]
+
+# Each line in the 2,000 scripts has two calls, which now share a place.
+[ "$(grep -o '\.sh:[0-9]' report | wc -l)" -eq 50003 ]

@@ -2,6 +2,7 @@
 # Checks reports against real tools. Each random table is compiled into an ordinary C program, which
 # uses getopt_long's default ordering and is started afresh for every command.
 import functools
+import itertools
 import os
 import random
 import re
@@ -84,8 +85,8 @@ def generated(rows):
     return spellings
 
 
-ENTRY = r"    tool(.*?)(  # collected)?\n +before: (.*)\n +after:  (.*)\n(?: +also: +(.*)\n)?"
-Shown = namedtuple("Shown", "names kind command is_collected before after similar")
+ENTRY = r"    tool(.*?)(  # (?:\d+ )?collected)?\n +before: (.*)\n +after:  (.*)\n(?: +also: +(.*)\n)?"
+Shown = namedtuple("Shown", "names kind command is_collected before after similar note")
 
 
 def read_report(report, names):
@@ -102,7 +103,8 @@ def read_report(report, names):
             assert collected == sorted(collected), body
             for line, note, before, after, also in entries:
                 similar = [words(other) for other in also.split(", ") if other]
-                shown.append(Shown(group, kind, words(line), bool(note), before, after, similar))
+                entry = words(line), bool(note), before, after, similar, note
+                shown.append(Shown(group, kind, *entry))
     invalid = re.findall(r"    tool(.*)\n +before: (.*)\n", "".join(invalid))
     rows = [re.split("  +", row) for row in ranking.splitlines()]
     return shown, [(words(line), reason) for line, reason in invalid], rows
@@ -159,6 +161,45 @@ def check_sharing(shown):
     assert not repeated, repeated
 
 
+def without_operands(command):
+    """Returns the earliest words in which the old tool reads the same options, and nothing else."""
+    options = options_in(run_tool("./old", command)[1])
+    wanted = True, ", ".join(options) or "no options or operands"
+    places = range(len(command))
+    choices = [c for size in range(len(command) + 1) for c in itertools.combinations(places, size)]
+    parts = (tuple(command[at] for at in choice) for choice in sorted(choices))
+    return next(part for part in parts if run_tool("./old", part) == wanted)
+
+
+def brief_outcome(tool, command):
+    works, description = run_tool(tool, command)
+    return ", ".join(options_in(description)) if works else description
+
+
+def check_brief(shown, brief):
+    """Each brief entry is true of its words, and has just the commands that it should."""
+    expected = Counter()
+    for one in filter(lambda one: one.is_collected, shown):
+        short, tools = without_operands(one.command), [f"./new-{name}" for name in one.names]
+        after = brief_outcome(tools[0], one.command)
+        if all(harm(tool, short) and brief_outcome(tool, short) == after for tool in tools):
+            entry = short, brief_outcome("./old", one.command), after
+        else:
+            entry = one.command, one.before, one.after
+        expected[one.kind, tuple(one.names), entry[0], unquoted(entry[1]), unquoted(entry[2])] += 1
+
+    actual = [
+        ((one.kind, tuple(one.names), one.command, unquoted(one.before), unquoted(one.after)),
+         one.note.removeprefix("  # "))
+        for one in brief if one.is_collected
+    ]
+    notes = {key: f"{n} collected" if n > 1 else "collected" for key, n in expected.items()}
+    assert sorted(actual) == sorted(notes.items()), (actual, notes)
+    assert [one for one in brief if not one.note] == [one for one in shown if not one.note]
+    for one in brief:
+        assert all(harm(f"./new-{name}", one.command) == one.kind for name in one.names), one
+
+
 def ranking_rows(damages):
     def cell(commands, spellings):
         parts = [f"{commands} collected"] if commands else []
@@ -207,8 +248,15 @@ def check(seed):
     assert invalid == [(command, reason) for command, works, reason in before if not works], invalid
     has_safe_name = not all(any(damage) for damage in damages.values())
     assert (run.returncode, run.stderr) == (0 if has_safe_name else 1, ""), run
-    return {(one.kind, one.is_collected) for one in shown}
+
+    brief_run = subprocess.run([*run.args, "--brief"], capture_output=True, text=True)
+    brief, *rest = read_report(brief_run.stdout, names)
+    check_brief(shown, brief)
+    assert (rest, brief_run.returncode) == ([invalid, rows], run.returncode), brief_run
+    brief_kinds = {"merged" for one in brief if re.search(r"\d", one.note)}
+    brief_kinds |= {"whole" for one in brief if one.note and "operand " in one.before}
+    return {(one.kind, one.is_collected) for one in shown} | brief_kinds
 
 
 kinds_seen = set().union(*(check(seed) for seed in range(30)))
-assert len(kinds_seen) == 4, kinds_seen
+assert len(kinds_seen) == 6, kinds_seen
