@@ -61,8 +61,24 @@ pub fn Baseline.breaks(self, new_table: Table) -> List<Break> {
   compare(@examples, @before, outcomes(new_table, @examples))
 }
 
+// Whether glibc was asked about the break's own command under both tables, and gave its outcomes.
+pub spec fn is_real(found: Break, old_table: Table, new_table: Table) -> Bool {
+  was_answered(old_table, found.example, :works(found.before))
+    and was_answered(new_table, found.example, found.after)
+}
+
+spec fn was_answered(known: Table, example: Example, outcome: Outcome) -> Bool {
+  any outcomes(asked, examples) returned all {
+    asked == known and any at, tried in examples { tried == example and all.get(at) == outcome }
+  }
+}
+
 // Returns the breaks among just these commands, with no generated ones.
 pub fn among(commands: [Command], old_table: Table, new_table: Table) -> List<Break> {
+  claim if succeeds {
+    every found in result { is_real(found, old_table, new_table) }
+  }
+
   examples = commands.map(command => Example.collected(command))
   compare(examples, outcomes(old_table, examples), outcomes(new_table, examples))
 }

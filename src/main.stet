@@ -165,6 +165,16 @@ fn judge(baseline: Baseline, to_try: [Candidate]) -> List<Verdict> {
 fn try_shortened(old_table: Table, to_try: [Candidate], verdicts: [Verdict]) -> Brief {
   require verdicts.size == to_try.size
 
+  claim if succeeds {
+    meanings.interpret never failed and meanings.outcomes never failed
+  }
+
+  // Each name's shortened commands are tried against its own table.
+  claim before Brief.try_shortened(_, given, known, tried) {
+    known == old_table
+      and any at, candidate in to_try { given == verdicts[at] and tried == candidate.named_table }
+  }
+
   var shortened = Brief()
   for at, verdict in verdicts {
     shortened.try_shortened(verdict, old_table, to_try[at].named_table)
@@ -206,12 +216,18 @@ fn run(arguments: Arguments) -> Bool {
     any candidates returned all { tried == all }
   }
 
+  claim before try_shortened(known, tried, given) {
+    (any Baseline.new(first, _) returned _ { known == first })
+      and any judge(_, judged) returned all { tried == judged and given == all }
+  }
+
   claim before ranking.rank(verdicts) {
     any judge returned all { verdicts == all }
   }
 
-  claim before report.write(_, ranked, invalid, shown, _) {
-    (any ranking.rank returned all { ranked == all })
+  claim before report.write(_, ranked, invalid, shown, brief_form) {
+    (brief_form is not none) == arguments.brief
+      and (any ranking.rank returned all { ranked == all })
       and (any survey_scripts returned surveyed { shown == surveyed })
       and any Baseline.already_invalid returned all { invalid == all }
   }

@@ -5,7 +5,7 @@ import system
 import unicode
 import ./breaks { Harm }
 import ./brief { Brief, Entry }
-import ./findings { Finding }
+import ./findings { Finding, Group }
 import ./glibc { Command }
 import ./meanings { Meaning, Outcome }
 import ./ranking { Verdict }
@@ -77,14 +77,31 @@ fn breaks_section(
     is_shared_by_all = ranked.size > 1 and group.labels.size == ranked.size
     names: Text = if is_shared_by_all { "any of the names" } else { group.labels.join(" or ") }
     text.add("\n  With {names}:\n")
-    if brief is some(shortened) {
-      for entry in shortened.entries(group) { text.add(entry_lines(tool, entry, scripts)) }
-    }
+    text.add(group_lines(tool, group, scripts, brief))
+  }
 
-    for finding in group.findings {
-      if brief is none or finding.shown.example is :generated(_) {
-        text.add(finding_lines(tool, finding, scripts))
-      }
+  text
+}
+
+fn group_lines(tool: Str, group: Group, scripts: Survey?, brief: Brief?) -> Text {
+  claim every finding in group.findings {
+    if brief is none or finding.shown.example is :generated(_) {
+      result.contains(finding_lines(tool, finding, scripts))
+    }
+  }
+
+  claim if brief is some(shortened) {
+    every entry in shortened.entries(group) { result.contains(entry_lines(tool, entry, scripts)) }
+  }
+
+  var text = ""
+  if brief is some(shortened) {
+    for entry in shortened.entries(group) { text.add(entry_lines(tool, entry, scripts)) }
+  }
+
+  for finding in group.findings {
+    if brief is none or finding.shown.example is :generated(_) {
+      text.add(finding_lines(tool, finding, scripts))
     }
   }
 
