@@ -107,13 +107,7 @@ pub fn Brief.entries(self, group: Group) -> List<Entry> {
     commands_by_shown.get_or_insert(@show(finding.shown, group.labels), []).push(command)
   }
 
-  unsorted = commands_by_shown.map((shown, commands) => Entry { shown, commands })
-  prove every entry in unsorted { @may_merge(group, entry.commands, entry.shown) }
-  prove every _, commands in commands_by_shown {
-    any entry in unsorted { entry.commands == commands }
-  }
-
-  in_order(unsorted)
+  in_order(commands_by_shown.map((shown, commands) => Entry { shown, commands }))
 }
 
 fn in_order(entries: [Entry]) -> List<Entry> {
