@@ -115,6 +115,24 @@ exit code:
 - `can't be read as a script`: the file isn't UTF-8, leaves a quote or an expansion open, or was
   found in a folder and can't be opened. Nothing else is taken from it.
 
+## A shorter report
+
+`--brief` shortens the collected commands that change silently or fail. Each is shown without the
+words that the old table reads as operands, and without the `--` that ends its options. `before:`
+and `after:` leave operands out too. Commands under one heading that are then the same share an
+entry, which says how many different ones there were, and has all their places:
+
+        backup --ver  # 3 collected
+          before: verbose
+          after:  option '--ver' is ambiguous; possibilities: '--verbose' '--version'
+          at:     jobs/a.sh:2, jobs/a.sh:10, jobs/b.sh:1
+
+**A command keeps its operands if its break depends on them.** If `-v` starts to take a value,
+`backup -v /home` changes silently, but `backup -v` fails, so the first is shown in full. To tell,
+glibc parses each shortened command too.
+
+The rest of the report is the same as without `--brief`, and so is the exit code.
+
 ## What's proved, and what's tested
 
 The proofs begin once each line has been read into a table or split into words, and hold for
@@ -149,6 +167,12 @@ whatever the C code answers. They follow each break from there to its entry in t
 - **The report.** Silent changes come first, then failures, and no entry is left out. The exit code
   is 0 only if some name breaks nothing, or for `--help`. How an entry, a heading or a count is
   written out is only tested, and so is which names' heading an entry is printed under.
+- **`--brief`.** The ranking and the exit code come from the same breaks as without it. Under each
+  heading, every collected command is in an entry, and those entries are sorted by their words.
+  An entry is a command's whole break, or else has its outcomes without operands, which glibc also
+  gave for the words shown, under each of the heading's names. The places found for an entry are
+  exactly those of its commands. Which words are left out, that a command is shortened and merged
+  whenever it can be, and how the count and places are written are only tested.
 - **Order.** Reordering or repeating the collected lines gives the same list of commands to try, or
   else they're refused in every order. That each parse starts fresh is up to the C code, and is only
   tested.
@@ -167,4 +191,4 @@ Only tested:
 - That a letter counts just if its own meaning or argument changed, or it's gone, so long as both
   tables agree on `stop-at-operand`.
 - That the report is true of real tools. test/real_tools.py compiles random tables into C programs,
-  and checks each command, meaning, count and rank against them.
+  and checks each command, meaning, count and rank against them, with and without `--brief`.
