@@ -10,7 +10,7 @@ ranking uses. I found none in the verdicts or in `--brief`, and no panic.
   collected breaks matched. With `--brief`, every command shown really broke, and the places,
   ranking and exit code were those of the full report.
 - 800 real system scripts, each with a call added at its end, which was always found on its line.
-  About 130 odd scripts, compared with the calls that bash made.
+  123 odd scripts, compared with the calls that bash made.
 - 9,000 random lines by `-c`, and the 3,185 that it accepted by `-s` too.
 - Links, pipes, odd file names, twelve `#!` lines, one folder given twice or inside another, a full
   disk, and a report read as a script. I didn't try files that the user may not read, or one that's
@@ -36,7 +36,8 @@ that call, and `1 collected, 3 spellings` under Failures. The program gave `3 sp
    its `#!` line runs bash by `env`, and this one does. The report says `Scripts read: 0`, and lists
    nothing. A file that begins `#!/usr/bin/env -S "bash" -e` is skipped too.
 4. **A subscript is misread in three places,** by `-s`, though a script is to be read as bash does.
-   - `time a[1<<2]=1`, with `backup --ver` on the next line, gives `Calls checked: 0` and no warning.
+   - `time a[1<<2]=1`, with `backup --ver` on the next line, gives `Calls checked: 0`, and no
+     warning.
    - `backup {fd[1]}>/dev/null --ver` gets the operand `{fd[1]}`, though redirections are dropped.
      With `stop-at-operand` in both tables, that hides the break.
    - `declare -A m=([c #d]=2)`, with `backup --ver` on the next line, is listed as
@@ -61,5 +62,5 @@ The program does what README.md or NOTES.md says in each of these, but they coul
    the second open question in NOTES.md.
 5. **An empty old table makes every name safe.** If the step that writes it fails and leaves no
    bytes, the report says `none found`, and the exit code is 0. Should it be refused?
-6. **A folder's other shell files are skipped without a word,** such as `lib.bash` with no `#!` line,
-   or a script for `zsh` or `busybox sh`. Should those that name the tool be listed?
+6. **A folder's other shell files are skipped without a word,** such as `lib.bash` with no `#!`
+   line, or a script for `zsh` or `busybox sh`. Should those that name the tool be listed?
