@@ -136,23 +136,24 @@ The rest of the report is the same as without `--brief`, and so is the exit code
 ## What's proved, and what's tested
 
 The proofs begin once each line has been read into a table or split into words, and hold for
-whatever the C code answers. They follow each break from there to its entry in the report.
+whatever the C code answers. They cover how the report's entries, counts, places and ranks are
+worked out. Printing them is only tested, apart from what's under "The report" below.
 
-- **Whose commands.** The lines of a file of commands are accepted exactly when each can be split,
-  no first word looks like an option or an assignment, and they all name one program, which is
-  `--tool` if that's given. Each command from `-c` comes from one of those lines. What looks like
-  an option or an assignment, and which line a refusal points to, are only tested.
-- **Calls in scripts.** Each call that was found is tried, or else its place is on the list of those
-  that weren't checked. The places kept for one that's tried are exactly where it was found. Both
-  lists are sorted and have no repeats. Which calls are left unchecked, the two counts, and how all
-  of this is written in the report are only tested.
+- **Whose commands.** A file of commands is accepted exactly when every line can be split, no first
+  word looks like an option or an assignment, and all name one program, which is `--tool` if that's
+  given. Each command from `-c` comes from one of those lines. What looks like an option or an
+  assignment, and which line a refusal points to, are only tested.
+- **Calls in scripts.** Each call that was found is either tried or listed as not checked. If it's
+  tried, its places are exactly where it was found. Those places, and the list of what wasn't
+  checked, are sorted and have no repeats. Which calls are left unchecked, and the counts of scripts
+  and calls, are only tested.
 - **What's tried.** Unless the input is refused, every name is tried, and only the placeholders of
   its table change. Every collected command is tried, and so is every letter and abbreviation, in
   each placement, except that a letter which takes no value never gets an attached one. The words
   that make up a placement are only tested.
 - **What a command means.** glibc is given the table's options at their own indexes. A meaning is
-  exactly the options, values and operands that it returned, in order and with any repeats.
-  That C is told rightly whether a long option takes an argument is only tested.
+  exactly the options, values and operands that it returned, in order and with any repeats. Telling
+  glibc whether a long option takes a value is only tested.
 - **What breaks.** The breaks are exactly the commands that worked before and now have another
   outcome. So one that was already invalid is never a break.
 - **Wrong answers.** An index or a letter outside the table, or the wrong number of answers, ends
@@ -164,15 +165,13 @@ whatever the C code answers. They follow each break from there to its entry in t
   That no break is shown twice is only tested.
 - **Ranking.** The four counts are exact, and names are in the order described above. Two share a
   rank only if all four are equal, and then stay in the order they were given in.
-- **The report.** Silent changes come first, then failures, and no entry is left out. The exit code
-  is 0 only if some name breaks nothing, or for `--help`. How an entry, a heading or a count is
-  written out is only tested, and so is which names' heading an entry is printed under.
-- **`--brief`.** The ranking and the exit code come from the same breaks as without it. Under each
-  heading, every collected command is in an entry, and those entries are sorted by their words.
-  An entry is a command's whole break, or else has its outcomes without operands, which glibc also
-  gave for the words shown, under each of the heading's names. The places found for an entry are
-  exactly those of its commands. Which words are left out, that a command is shortened and merged
-  whenever it can be, and how the count and places are written are only tested.
+- **The report.** Silent changes come first, then failures, and no entry is left out of either. The
+  exit code is 0 only if some name breaks nothing, or for `--help`.
+- **`--brief`.** It doesn't change the ranking or the exit code. Every collected command that breaks
+  is still in an entry with the same names, and those entries are sorted by their words. An entry is
+  only shortened if the shorter command breaks in the same way, operands aside, under each of those
+  names. Which words are left out, and that commands are shortened and merged whenever they can be,
+  are only tested. So are an entry's count, and that its `at:` has all its commands' places.
 - **Order.** Reordering or repeating the collected lines gives the same list of commands to try, or
   else they're refused in every order. That each parse starts fresh is up to the C code, and is only
   tested.
@@ -180,7 +179,10 @@ whatever the C code answers. They follow each break from there to its entry in t
 
 Only tested:
 - The C wrapper, and that reordering the collected commands doesn't change a byte of the report.
-- Reading a line of a table or splitting a command, and which file is used for which table.
+- That every name and file on the command line is passed on, and each file is used for its own job.
+- Reading a line of a table, or splitting a command.
+- Printing: how an entry is written, which heading it's under and in what order, and all that
+  follows the failures, including the ranking's table.
 - Finding scripts, and the calls in them and their lines. test/real_bash.py has bash run random
   scripts, and checks that the report has just the calls that it made.
 - That a call gets the same verdict from a script as from `-c`, and that reordering or repeating
