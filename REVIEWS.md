@@ -64,3 +64,80 @@ The program does what README.md or NOTES.md says in each of these, but they coul
    bytes, the report says `none found`, and the exit code is 0. Should it be refused?
 6. **A folder's other shell files are skipped without a word,** such as `lib.bash` with no `#!`
    line, or a script for `zsh` or `busybox sh`. Should those that name the tool be listed?
+
+## 2027-01-06, a second look, at 73809c4
+
+Five more small bugs, all in reading unusual commands. I saw no panic, and no wrong verdict on a
+command that was read correctly. The code is the same as in the review above, so its findings stand.
+
+### What I tried
+- Files and folders that may not be read, and 900 runs while files were being replaced, rewritten,
+  deleted, or swapped for a link or a pipe. Only a script caught in the middle of being rewritten
+  lost its calls. Folders 1,500 deep, paths of 6,000 bytes, and names that aren't UTF-8.
+- Input from slow and named pipes, closed streams, few descriptors, POSIXLY_CORRECT, a missing
+  main.foreign, and slips on the command line.
+- 18,245 commands with odd characters, by `-c` and `-s`. Pasted from the report into bash, each gave
+  its original words.
+- The calls of 20 tools in 700 real scripts, against those in bash's own reprint of each script.
+  None of the few differences was the program's fault.
+- About 150 odd scripts against the calls that bash made, and 32,000 random mixes of quotes and
+  expansions, each followed by a call. No mix lost its call without a warning, but 132 were listed
+  as unreadable. The 22 of those that I read left something open inside backquotes.
+- A million different calls took 9 s and 2.5 GB. 200 names that each break 20,000 calls took 51 s
+  and 11 GB, with `--brief`.
+
+### Bugs, worst first
+Each runs `tmp/main example/old.txt example/proposed.txt version --tool backup -s FILE`, unless it
+says `-c`. The ticket for `-s` asked for the calls that bash could make, and NOTES.md says that a
+script is read as bash reads it. I ran the scripts of 1, 3, 4 and 5 in bash 5.2.
+
+1. **A call in a comment is reported as a break.** FILE is:
+
+       x=`
+       # nice \
+       backup --ver
+       `
+
+   Inside backquotes, bash joins the two lines first, so the call is part of the comment and never
+   runs. The right count is `3 spellings`. The program shows a collected break at line 3, and counts
+   `1 collected, 3 spellings`. It does the same for a `$(...)` in a here-document.
+2. **`-c` refuses the tool if its folder has an equals sign.** FILE is
+   `/ws/label=linux/backup --ver`, as a build server's log might have it. README.md says that
+   anything up to the last slash is ignored, and this is no assignment, so the break should be
+   reported. `-s` does report it (rule 10). `-c` exits with 2 and says `a command has to begin with
+   the tool's name`, even if `--tool` is that very path.
+3. **A function named like `g++` or `ok?` hides a call on its first line.** FILE is
+   `g++() { backup --ver; }; g++`. Bash makes the call, so it should count. The program gives
+   `Calls checked: 0`, and lists it as `may be run by another program`. With a space before `()`,
+   it's found.
+4. **A redirection swallows an argument beside it.**
+   - In `backup --ver --out 20270106153000>/dev/null`, bash passes the number, since it's too large
+     for a descriptor, so the call breaks. The program calls it already invalid, as
+     `backup --ver --out`.
+   - In `backup <&---ver`, bash closes the input and passes `--ver`. The program counts the call as
+     checked, with no entry and no warning.
+5. **A here-document can swallow the rest of a script.** FILE is what
+   `printf 'cat <<-E\n\t\\\n\tE\nbackup --ver\n'` writes. Bash ends the document at line 3 and makes
+   the call, so it should count. The program gives `Calls checked: 0`, and no warning.
+
+### Gaps for the owner to decide
+1. **A variable inside an option makes a working call "already invalid".** With `V=v`,
+   `backup -$V --ver` works, and `--version` breaks it. The report says that it never worked, and
+   doesn't count it. So it goes for `--$MODE` too. Should these be listed as not checked instead?
+2. **An apostrophe can hide the calls in an `sh` script.** Put `backup --ver` on a line between
+   `: "${HOME:?isn't set}"` and `: "${PATH:?isn't set}"`. Dash makes the call, but bash takes all
+   between the apostrophes as quoted. So does the program, even after `#!/bin/sh`, and it gives
+   `Calls checked: 0` with no warning. Should such a script be read as `sh` reads it?
+3. **A mistyped name looks safer than the real one.** The names `version, ver, show-version` keep
+   their commas, so the silent change that `ver` causes is never shown. `—version`, pasted with a
+   long dash, is ranked first with exit code 0. Should such names be refused?
+4. **A mistyped `--tool` just finds nothing.** With `-s`, each of `--tool ""`, `--tool backup/` and
+   `--tool "git backup"` gives a report with `Calls checked: 0`. Should they be refused?
+5. **Some calls count though they never reach the tool:** `backup --ver` after the script has
+   defined its own function `backup`, and `nohup A=1 backup --ver`, which fails today. The same goes
+   for `exec` and `command` in place of `nohup`. Should these be listed as not checked instead?
+6. **A crafted script can stall the run,** despite rule 12. Wrap `$(backup --ver)` 30 times in
+   `$((cat <<En`, a line break, the text so far, a line `En`, and `) )`, with a new `n` each time.
+   With `echo` before it, that's 631 bytes, which bash runs in 0.1 s. I stopped the program after
+   two minutes, and each level about doubles its time. Nobody would write this by accident, so it
+   only matters if you search strangers' scripts.
