@@ -1,13 +1,7 @@
 # Notes
 
 ## Open questions
-- What should `--brief` show if a break depends on an operand? If the tool starts to stop at
-  operands, `backup /home -v` breaks, but `backup -v` doesn't. If `-v` starts to take a value,
-  `backup -v /home` changes silently, but `backup -v` fails. Rule 1 outranks the ticket, so such a
-  command keeps its whole entry, with its operands. It's only shortened if the shorter command
-  breaks too, with the same `before:` and `after:`, under each name in the heading.
-- Should a shortened `after:` leave out a value that has become an operand? It does, so if `--out`
-  stops taking a value, `backup --out a` has `before: output=a` and `after:  output`.
+None.
 
 ## Rules that must always hold
 1. Every break that I'm shown comes with a command that worked before, and now fails or does
@@ -73,3 +67,8 @@
 - In a script, an option or an assignment is never the tool's name, even if it ends in `/TOOL`.
 - With `--brief`, collected entries still come before generated ones, and are sorted by the words
   that are shown. An entry's count is of different commands, however many places each has.
+- With `--brief`, a command whose break depends on its operands is shown whole. It's only shortened
+  if the shorter command breaks too, with the same `before:` and `after:`, under each name in the
+  heading.
+- A shortened `after:` leaves out a value that has become an operand. So if `--out` stops taking a
+  value, `backup --out a` has `before: output=a` and `after:  output`.
