@@ -1207,3 +1207,29 @@ test "a wrong answer about a shortened command stops the run too" {
   expect flagcheck("old new version -c jobs --brief") == 3
   expect Stdout.out == ""
 }
+
+// Runs a command line that has to be refused, and returns the explanation.
+fn refusal(line: Str) -> Text {
+  Log.lines.clear()
+  expect flagcheck(line) == 2
+  expect Stdout.out == ""
+  Log.lines.join("\n").trim_prefix("flagcheck: ")
+}
+
+const pasted = "can't be an option, since it has a comma or a long dash"
+
+test "a name with pasted punctuation doesn't look safer than the real one" {
+  write_backup_tables(false)
+  expect refusal("old new version ver, show-version") == "can't try --ver,: --ver, {pasted}"
+  expect refusal("old new \u{2014}version")
+    == "can't try --\u{2014}version: --\u{2014}version {pasted}"
+}
+
+test "a comma that's copied from a tool's help isn't part of an option" {
+  write_backup_tables(false)
+  Fs.write_file(
+    "old",
+    "verbose none -v --verbose\noutput required -o --output\ncolor optional --color, --colour\n",
+  )
+  expect refusal("old new color-mode") == "old:3: --color, {pasted}"
+}
