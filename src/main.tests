@@ -1233,3 +1233,46 @@ test "a comma that's copied from a tool's help isn't part of an option" {
   )
   expect refusal("old new color-mode") == "old:3: --color, {pasted}"
 }
+
+// The ellipsis differs from the long dashes only in its last byte.
+table NamePart | text: Str  | is_pasted: Bool {
+  letter       | "a"        | false
+  hyphenated   | "b-c"      | false
+  german       | "größe"    | false
+  ellipsis     | "\u{2026}" | false
+  comma        | ","        | true
+  en_dash      | "\u{2013}" | true
+  em_dash      | "\u{2014}" | true
+}
+
+test "a long name is refused just if it has a comma or a long dash, wherever it's given" (
+  rest: List<NamePart>,
+) {
+  parts = [each(NamePart.all)] + rest.first_items(2)
+  name = parts.map(part => part.text).join("")
+  Fs.write_file("named", "verbose none -v --verbose\nother none -x --{name} --other\n")
+  Fs.write_file("beside", "verbose none -v --verbose\n\nnew none --{name}?\n")
+  (line, start) = each(
+    ("old new x {name}", "can't try --{name}: --{name}"),
+    ("old new -- x --{name}", "can't try --{name}: --{name}"),
+    ("named new x", "named:2: --{name}"),
+    ("old named", "named:2: --{name}"),
+    ("old beside x", "beside:3: --{name}?"),
+  )
+
+  if parts.any(part => part.is_pasted) {
+    expect refusal(line) == "{start} {pasted}"
+  } else {
+    expect flagcheck(line) == if line == "named new x" { 1 } else { 0 }
+  }
+}
+
+test "a comma or a long dash is harmless outside a long name" {
+  lines = "verbose none --verbose\na,\u{2013}b required -, val=0,1 # c, \u{2014}d\n"
+  Fs.write_file("old", lines)
+  Fs.write_file("new", "{lines}new none --?\n")
+  Fs.write_file("cmds", "tool -, a,b \u{2014}c --ver\ntool --ver,\n")
+  expect flagcheck("old new version -c cmds") == 1
+  expect Stdout.out.contains("before: unrecognized option '--ver,'\n")
+  expect Stdout.out.ends_with("1     --version  none            1 collected, 3 spellings\n")
+}

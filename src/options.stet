@@ -14,8 +14,15 @@ pub table Argument | word: Str  | has_arg: i32 | colons: Str {
 pub type Val = given(Text) | of_meaning(Text)
 
 // `meaning` says what the tool does for an option, and is all that ties two tables together.
-pub data Long { name: Word, argument: Argument, meaning: Text, val: Val }
+pub data Long { name: LongName, argument: Argument, meaning: Text, val: Val }
 pub data Short { letter: Letter, argument: Argument, meaning: Text }
+
+pub type LongName = Word where not has_pasted_punctuation(it)
+
+// A comma, an en dash or an em dash comes from pasting, and makes a name look safer than it is.
+fn has_pasted_punctuation(name: Str) -> Bool {
+  name.has(',') or name.contains("\u{2013}") or name.contains("\u{2014}")
+}
 
 // In an optstring, a colon marks an argument, and a semicolon makes -W introduce long options. A
 // minus would be spelled --, which ends the options.
