@@ -34,6 +34,10 @@ A name with a dot or a slash is refused, since it looks like a file whose `-c` w
 with a plain name, such as `weekly`, isn't caught, and is ranked as a name. To try a name that does
 have a dot or a slash, write it with its two dashes, after `--`, as in `-- --http1.1`.
 
+A long name with a comma, an en dash (`–`) or an em dash (`—`) is refused, whether it's a candidate
+or in either table, since those come from pasting. The letter `-,` is allowed, and collected
+commands may have any of them.
+
 ## Option tables
 
     # MEANING  ARGUMENT  SPELLINGS

@@ -30,13 +30,20 @@ pub type Letter = u8 where '!' <= it <= '~' and it != ':' and it != ';' and it !
 
 pub data Table { longs: List<Long> = [], shorts: List<Short> = [], stops_at_operand: Bool = false }
 
-pub type Problem = incomplete | bad_argument(Text) | bad_spelling(Text) | repeated(Text) | lone_cr
+pub type Problem =
+  | incomplete
+  | bad_argument(Text)
+  | bad_spelling(Text)
+  | pasted(Text)
+  | repeated(Text)
+  | lone_cr
 
 pub fn Problem.message(self) -> Text {
   match self {
     :incomplete => "expected a meaning, an argument and spellings, as in: verbose none -v --verbose"
     :bad_argument(word) => "expected none, required or optional, but found {word}"
     :bad_spelling(word) => "{word} can't be an option"
+    :pasted(spelling) => "{spelling} can't be an option, since it has a comma or a long dash"
     :repeated(spelling) => "{spelling} is in the table already"
     :lone_cr => "a line has to end with LF or CR LF, but there's a CR by itself"
   }
@@ -102,11 +109,12 @@ fn Table.add_long(edit self, take long: Long) {
   @longs.push(long)
 }
 
-fn long_name(text: Str) -> Word {
+fn long_name(text: Str) -> LongName {
   is_unusable =
     text.is_empty() or text.chars.any(c => c == '=' or c.is_space() or c.is_unsafe_to_print())
   if is_unusable { fail Problem.bad_spelling("--{text}") }
-  Word.of(text) else panic("a zero byte is unsafe to print")
+  word = Word.of(text) else panic("a zero byte is unsafe to print")
+  LongName.of(word) else fail Problem.pasted("--{text}")
 }
 
 pub fn Table.has_placeholder(self) -> Bool { @longs.any(long => long.name.contains(placeholder)) }
