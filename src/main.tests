@@ -1276,3 +1276,21 @@ test "a comma or a long dash is harmless outside a long name" {
   expect Stdout.out.contains("before: unrecognized option '--ver,'\n")
   expect Stdout.out.ends_with("1     --version  none            1 collected, 3 spellings\n")
 }
+
+test "an empty old table doesn't make every name safe" {
+  write_backup_tables(false)
+  Fs.write_file(
+    "released",
+    each("", "# MEANING  ARGUMENT  SPELLINGS\n\n", "\u{feff}", " \t\r\n  # stop-at-operand\r\n"),
+  )
+  expect refusal("released {each("new version", "old", "released")}")
+    == "released: the old table is empty, so every name would look safe"
+}
+
+test "an old table may have only stop-at-operand, and a proposed one may be empty" {
+  Fs.write_file("stops", "stop-at-operand\n")
+  Fs.write_file("empty", "")
+  expect flagcheck("stops stops") == 0
+  expect flagcheck("old empty") == 1
+  expect Stdout.out.ends_with("1     the proposed table  none            8 spellings\n")
+}
