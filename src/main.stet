@@ -190,6 +190,11 @@ fn run(arguments: Arguments) -> Bool {
   claim before io.write_stdout(_) { not meanings.outcomes failed _ }
   claim if meanings.outcomes failed _ { fails WrongAnswer }
 
+  // No name is judged against an old table that says nothing.
+  claim before Baseline.new(known, _) {
+    known.longs.size > 0 or known.shorts.size > 0 or known.stops_at_operand
+  }
+
   // Every collected command and every candidate is tried, and what's printed is the report on them.
   claim before Baseline.new(_, tried) {
     arguments.commands is none or any read_commands(_, tool) returned all {
