@@ -22,7 +22,8 @@ None.
 12. No script is ever run, and nothing that's in one stops the run.
 13. `--brief` never changes the ranking or the exit code.
 14. Every place in the full report is in the brief one, under the same heading.
-15. I never get a report that tries a long name with a comma or a long dash.
+15. I never get a report from an empty old table, or one that tries a long name with a comma or a
+    long dash.
 
 ## Other rules
 - A command's meaning is its options, in order and with their values, and its operands.

@@ -55,6 +55,8 @@ commands may have any of them.
   `val=0`. It matters: glibc then picks the first match, instead of calling it ambiguous. Options
   that set different `flag` variables don't share one, though they return 0 too.
 - Add the line `stop-at-operand` if your optstring begins with `+`.
+- An old table with nothing but blank lines and comments is refused, since every name would look
+  safe. The proposed table may be empty.
 
 ## Commands
 

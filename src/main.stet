@@ -248,6 +248,11 @@ fn run(arguments: Arguments) -> Bool {
   }
 
   old_table = read_table(arguments.old_table)
+  if old_table.is_empty() {
+    file = arguments.old_table.text()
+    fail BadInput { message: "{file}: the old table is empty, so every name would look safe" }
+  }
+
   if old_table.has_placeholder() {
     fail BadInput { message: "only the proposed table can have --?, and the old one comes first" }
   }

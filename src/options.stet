@@ -117,6 +117,9 @@ fn long_name(text: Str) -> LongName {
   LongName.of(word) else fail Problem.pasted("--{text}")
 }
 
+// Whether its file had nothing but blank lines and comments.
+pub fn Table.is_empty(self) -> Bool { self == Table {} }
+
 pub fn Table.has_placeholder(self) -> Bool { @longs.any(long => long.name.contains(placeholder)) }
 
 // Returns the table with `candidate` in place of each placeholder.
