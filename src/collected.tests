@@ -56,6 +56,11 @@ test "quotes, spaces and # inside an expansion don't cut it short" {
   expect parse(`t --out ${name%% #*} --ver`) == [["--out", `${name%% #*}`, "--ver"]]
 }
 
+test "a dollar sign is dropped just if it opens a string" {
+  expect parse(`$"t" $"--ver" a$"b c" $$$"d" $""`, "t") == [["--ver", "ab c", "$$d", ""]]
+  expect parse(`t \$"x" $$"x" "5$" '$'"x" ${a:-$"x"}`) == [["$x", "$$x", "5$", "$x", `${a:-$"x"}`]]
+}
+
 test "an expansion that's left open is refused" {
   line = each(`t ${a --ver`, `t "$(a" --ver`, `t "$(a "b)"`, "t \"`a\" --ver")
   expect parse(line) fails BadLine { number: 1, problem: :open_expansion }

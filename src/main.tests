@@ -1294,3 +1294,46 @@ test "an old table may have only stop-at-operand, and a proposed one may be empt
   expect flagcheck("old empty") == 1
   expect Stdout.out.ends_with("1     the proposed table  none            8 spellings\n")
 }
+
+test "a dollar sign that opens a string isn't part of the word" {
+  write_backup_tables(false)
+  Fs.write_file(
+    "job.sh",
+    """
+      backup $"--ver" /home
+      $"backup" --out $"Nightly log" --ver
+      backup --out \\$"x" --ver "5$"
+
+      """,
+  )
+  expect flagcheck("old new version --tool backup -s job.sh") == 1
+  expect Stdout.out == """
+    Commands that silently change meaning: none found
+
+    Commands that now fail
+
+      With --version:
+        backup --out '$x' --ver '5$'  # collected
+          before: output='$x', verbose, operand '5$'
+          after:  option '--ver' is ambiguous; possibilities: '--verbose' '--version'
+          at:     job.sh:3
+        backup --out 'Nightly log' --ver  # collected
+          before: output='Nightly log', verbose
+          after:  option '--ver' is ambiguous; possibilities: '--verbose' '--version'
+          at:     job.sh:2
+        backup --ver /home  # collected
+          before: verbose, operand /home
+          after:  option '--ver' is ambiguous; possibilities: '--verbose' '--version'
+          at:     job.sh:1
+        backup --ver
+          before: verbose
+          after:  option '--ver' is ambiguous; possibilities: '--verbose' '--version'
+          also:   --ve, --v
+
+    Scripts read: 1. Calls checked: 3.
+
+    Rank  Name       Silent changes  Failures
+    1     --version  none            3 collected, 3 spellings
+
+    """
+}
