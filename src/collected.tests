@@ -76,7 +76,7 @@ type Part =
   | letter
   | escaped(Special)
   | single_quoted(Special)
-  | double_quoted(List<Quoted>)
+  | double_quoted(List<Quoted>, has_dollar: Bool)
   | expansion(Expansion)
 
 type Quoted = plain(Special) | expansion(Expansion) | command(List<Part>) | backquotes(Special)
@@ -111,9 +111,10 @@ fn Part.sample(self) -> Sample {
     :letter => unchanged("a")
     :escaped(special) => Sample { written: "\\{special.text}", read_as: special.text }
     :single_quoted(special) => Sample { written: "'\"{special.text}'", read_as: "\"{special.text}" }
-    :double_quoted(inside) => {
+    :double_quoted(inside, has_dollar) => {
       sample = joined(inside.map(quoted => quoted.sample()))
-      Sample { ..sample, written: "\"{sample.written}\"" }
+      dollar = if has_dollar { "$" } else { "" }
+      Sample { ..sample, written: "{dollar}\"{sample.written}\"" }
     }
     :expansion(expansion) => expansion.sample()
   }

@@ -136,8 +136,9 @@ test "only the expansions in a here-document hold commands" {
 }
 
 test "a here-document whose delimiter has any quotes holds no commands" {
-  expect found("a << {each("'END'", `"END"`, `\END`, `E""ND`)}\n$(T no) '\\\nEND\nT a")
-    == ["4: T a"]
+  expect found(
+    "a << {each("'END'", `"END"`, `$"END"`, `$'END'`, `\END`, `E""ND`)}\n$(T no) '\\\nEND\nT a"
+  ) == ["4: T a"]
 }
 
 test "a here-document ends where bash ends it" {
