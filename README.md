@@ -67,7 +67,8 @@ lines. Without `--tool`, every command has to match the file's first in that way
 says `tool`. So a file that's all `sudo` lines is only caught if you give `--tool`.
 
 A pipe or a redirection is refused, since what follows isn't the tool's. Variables and globs aren't
-expanded, so options inside a variable are never seen.
+expanded, so options inside a variable are never seen. Here and in scripts, `$"..."` is read just as
+`"..."` is, with no translation.
 
 If the old table has `stop-at-operand`, `backup $OPTS --ver` is refused until you write the variable
 out, since it would be taken for the operand that ends the options. That's only when the command

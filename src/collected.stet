@@ -216,6 +216,7 @@ fn prepare_for_shlex(line: Str) -> Text {
       else => ends_process_id
     }
 
+    if c == '"' and previous == '$' and open.is_empty() { _ = prepared.pop() }
     if needs_escape { prepared.push('\\') }
     prepared.push_char(c)
 

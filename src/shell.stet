@@ -381,7 +381,7 @@ fn Reader.read_word(edit self, position: Position) -> Token {
   loop {
     @advance_to(@past_continuations(@at))
     part_start = @at
-    if @peek() is some('\'' | '"' | '\\') or @sees("$'") { word.is_quoted = true }
+    if @peek() is some('\'' | '"' | '\\') or @sees("$'") or @sees("$\"") { word.is_quoted = true }
     if @eat("$'") {
       escaped = text_of(@read_single_quoted(has_escapes: true))
       unescaped = collected.unescape(escaped)
@@ -389,7 +389,7 @@ fn Reader.read_word(edit self, position: Position) -> Token {
       bytes.extend(unescaped else escaped)
     } else if @eat("'") {
       bytes.append(@read_single_quoted(has_escapes: false))
-    } else if @eat("\"") {
+    } else if @eat("\"") or @eat("$\"") {
       bytes.append(@read_double_quoted('"'))
     } else if @eat("\\") {
       bytes.push(if @peek() is none { '\\' } else { @next() })
