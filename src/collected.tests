@@ -62,7 +62,15 @@ test "a dollar sign is dropped just if it opens a string" {
 }
 
 test "an expansion that's left open is refused" {
-  line = each(`t ${a --ver`, `t "$(a" --ver`, `t "$(a "b)"`, "t \"`a\" --ver")
+  line = each(
+    `t ${a --ver`,
+    `t $[a[1] --ver`,
+    `t "$[a" --ver`,
+    `t $[a \]`,
+    `t "$(a" --ver`,
+    `t "$(a "b)"`,
+    "t \"`a\" --ver",
+  )
   expect parse(line) fails BadLine { number: 1, problem: :open_expansion }
 }
 

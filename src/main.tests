@@ -1337,3 +1337,51 @@ test "a dollar sign that opens a string isn't part of the word" {
 
     """
 }
+
+test "arithmetic in brackets doesn't make a collected command invalid" {
+  write_backup_tables(false)
+  Fs.write_file(
+    "cmds",
+    """
+      backup $"--ver" /home
+      backup --out $[n -1] --ver
+      backup --out $$"x" --ver
+
+      """,
+  )
+  expect flagcheck("old new version --tool backup -c cmds") == 1
+  expect Stdout.out == """
+    Commands that silently change meaning: none found
+
+    Commands that now fail
+
+      With --version:
+        backup --out '$$x' --ver  # collected
+          before: output='$$x', verbose
+          after:  option '--ver' is ambiguous; possibilities: '--verbose' '--version'
+        backup --out '$[n -1]' --ver  # collected
+          before: output='$[n -1]', verbose
+          after:  option '--ver' is ambiguous; possibilities: '--verbose' '--version'
+        backup --ver /home  # collected
+          before: verbose, operand /home
+          after:  option '--ver' is ambiguous; possibilities: '--verbose' '--version'
+        backup --ver
+          before: verbose
+          after:  option '--ver' is ambiguous; possibilities: '--verbose' '--version'
+          also:   --ve, --v
+
+    Rank  Name       Silent changes  Failures
+    1     --version  none            3 collected, 3 spellings
+
+    """
+}
+
+test "arithmetic in brackets doesn't end the options, and can't be left open" {
+  write_backup_tables(true)
+  Fs.write_file("cmds", "backup --out $[n + 1] --ver\n")
+  expect flagcheck("old new version -c cmds") == 1
+  expect Stdout.out.contains("    tool --out '$[n + 1]' --ver  # collected\n")
+
+  Fs.write_file("cmds", "backup -v\nbackup --out $[n + 1 --ver\n")
+  expect refusal("old new version -c cmds") == "cmds:2: a $[ $\{ $( or ` is left open"
+}
