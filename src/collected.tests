@@ -1,3 +1,4 @@
+import ./calls
 import ./editors
 import ./shell
 
@@ -88,7 +89,7 @@ type Part =
   | expansion(Expansion)
 
 type Quoted = plain(Special) | expansion(Expansion) | command(List<Part>) | backquotes(Special)
-type Expansion = process_id | with_default(List<Part>)
+type Expansion = process_id | with_default(List<Part>) | arithmetic(List<Part>)
 
 table Special | text: Str {
   space       | " -x"
@@ -141,6 +142,7 @@ fn Expansion.sample(self) -> Sample {
   match self {
     :process_id => unchanged("$$")
     :with_default(parts) => unchanged(`${x:- #` + spaced(parts) + `}`)
+    :arithmetic(parts) => unchanged("$[(a[1] -1) << 2 | {spaced(parts)}]")
   }
 }
 
@@ -213,6 +215,49 @@ test "a script's words are those of the same line here, or both are unreadable" 
   } else {
     expect parse(line) fails BadLine { .. }
   }
+}
+
+// Any text may take the place of the %, whether or not that makes sense to a shell.
+const surroundings: List<Text> = [
+  "% %",
+  "'%'",
+  "$'%'",
+  `"%"`,
+  `$"%"`,
+  "$[%]",
+  "a[%]",
+  `${a:-%}`,
+  `${a:-<(%)}`,
+  `"${a:-'%'}"`,
+  `"$(%)"`,
+  `"$((%))"`,
+  `"$(case a in a) %;; esac)"`,
+  "\"`%`\"",
+]
+
+const scraps: List<Text> = [
+  "a -b", " #", "$", "$$", "\\", "'", "\"", "`", "|", "<<", "(", ")", "[", "]", "}", "$(", "$[",
+  "\r",
+]
+
+test "a line that's accepted has the same words as that call in a script" (choices: List<u8>) {
+  var text = each(scraps)
+  for choice in choices.first_items(4) {
+    text = surroundings[Int(choice) % surroundings.size].replace("%", text)
+  }
+
+  line = each("t % -v", "%/t -v").replace("%", text)
+  accepted = parse(line, "t") catch _ { [] }
+  if accepted is [command] { expect calls.find(line, "t") == [(1, :call(command))] }
+}
+
+expect parse(`t "$(case a in a) b "c -d";; esac)"`) == [[`$(case a in a) b "c -d";; esac)`]]
+
+test "a line that can't be read in a script is refused" {
+  too_deep = "t {`${a:-`.repeat(5000)}{`}`.repeat(5000)}"
+  line = each(`t "$(a #)"`, "t \"`'`\"", "a[/t -v", too_deep)
+  expect calls.find(line, "t") is none
+  expect parse(line) fails BadLine { number: 1, .. }
 }
 
 test "whichever editors wrote the commands, they're read in full or refused" (
