@@ -16,8 +16,8 @@ None.
    that names the one tool.
 8. If a flag starts to take a value, and that breaks a command, I'm told.
 9. Every call that's found in a script is either tried or listed as not checked.
-10. A call gets the same verdict from a script as from `-c`, and its places are exactly where it was
-    found.
+10. A line that `-c` accepts has the same words, and gets the same verdict, as that call in a
+    script. A call's places are exactly where it was found.
 11. Reordering or repeating my `-s` options never changes the report or the exit code.
 12. No script is ever run, and nothing that's in one stops the run.
 13. `--brief` never changes the ranking or the exit code.
@@ -41,9 +41,11 @@ None.
 - Names that tie share a rank, and stay in the order they were given in.
 - Collected commands with the same arguments count once, and are sorted under each heading. Those
   that were already invalid are listed, so that a mistake in the old table gets noticed.
-- In a line from `-c`, `${...}`, and `$(...)` or backquotes within double quotes, stay in one
-  word as they were written, whatever is inside. One that's left open stops the run with exit code
-  2. A `$(...)` ends at its first unmatched `)`, even in a `case`.
+- In a line from `-c`, `${...}`, `$[...]`, and `$(...)` or backquotes within double quotes, stay in
+  one word as they were written. One that's left open stops the run with exit code 2, and so does a
+  line that couldn't be read as a script, such as `backup "$(a #)"`.
+- In deciding whether such a line has an unquoted operator or an open quote, a `$(...)` ends at its
+  first unmatched `)`, even in a `case`.
 - There, a `$'...'` stops the run with exit code 2, and says why, if its escapes don't spell UTF-8
   by themselves, or one of them is a zero byte, is `\c`, has no digits or is above `\377`.
 - Braces stay literal, so `--{a,b}` is one word.

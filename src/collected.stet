@@ -1,12 +1,13 @@
 // Reads the real command lines that a maintainer has collected, one on each line.
-import shlex
 import unicode
 import ./glibc { Command, Word }
+import ./shell
 
 pub table Problem | message: Str {
   open_quote      | "a quote is left open, or the line ends with a backslash"
-  open_expansion  | "a $\{ $( or ` is left open"
+  open_expansion  | "a $[ $\{ $( or ` is left open"
   shell_syntax    | "there's an unquoted | & ; < > ( ) or `, so keep only the tool's own words"
+  not_one_call    | "this isn't one call: it has more commands, leaves something open or nests too deep"
   no_program      | "a command has to begin with the tool's name"
   lone_cr         | "a line has to end with LF or CR LF, but there's a CR by itself"
   zero_byte       | "a command can't have a zero byte"
@@ -155,12 +156,17 @@ pub proof fn order_never_refuses(a: Str, b: Str, tool: Str?) {
   claim name_one_tool(a.lines(), tool) == name_one_tool(b.lines(), tool)
 }
 
-// Returns none for a blank line or a comment.
+// Returns none for a blank line or a comment. The words come from the reader of scripts, so that a
+// call is the same wherever it's found.
 fn parse_line(line: Str) -> Call? {
-  // Any line can have a byte order mark, since files may have been joined.
-  words = shlex.split(prepare_for_shlex(line.trim_prefix("\u{feff}"))) else fail Problem.not_utf8
-  program = try words.first()
-  Call { program, arguments: words[1..].map(word => Word.of(word) else fail Problem.zero_byte) }
+  text = line.trim_prefix("\u{feff}")  // Any line can have this mark, if files were joined.
+  check_line(text)
+  tokens = shell.split(text) else fail Problem.not_one_call
+  if tokens.any(token => not token.is_readable) { fail Problem.not_utf8 }
+
+  program = try tokens.first()
+  arguments = tokens[1..].map(token => Word.of(token.text) else fail Problem.zero_byte)
+  Call { program: program.text, arguments }
 }
 
 // What a character of a line can be inside.
@@ -170,6 +176,7 @@ table Enclosure | closer: Char | is_expansion: Bool {
   double        | '"'          | false
   braces        | '}'          | true
   parentheses   | ')'          | true
+  brackets      | ']'          | true
   backquotes    | '`'          | true
 }
 
@@ -181,6 +188,7 @@ fn opened_by(c: Char, inside: Enclosure?, is_after_dollar: Bool) -> Enclosure? {
   match c {
     '{' if is_after_dollar => :braces
     '(' if is_after_dollar or inside is some(:parentheses) => :parentheses
+    '[' if is_after_dollar or inside is some(:brackets) => :brackets
     '`' => :backquotes
     '\'' if not is_in_double => if is_after_dollar { :dollar_single } else { :single }
     '"' if not is_in_double => :double
@@ -188,12 +196,10 @@ fn opened_by(c: Char, inside: Enclosure?, is_after_dollar: Bool) -> Enclosure? {
   }
 }
 
-// shlex only knows about quotes. So this drops the comment, and escapes what's inside an expansion,
-// which then stays in its word as it was written. It refuses `tool | sort -r`, where sort's option
-// could make the command look already invalid, and hide a break. Since shlex doesn't say why it
-// refuses a line, this also refuses all that shlex would, except for a word that isn't UTF-8.
-fn prepare_for_shlex(line: Str) -> Text {
-  var prepared = "", open = List<Enclosure>(), is_escaped = false, is_comment = false
+// Refuses what a script may have and a collected line may not, such as `tool | sort -r`, where only
+// some of the words are the tool's. It also says what's wrong with a quote or an escape.
+fn check_line(line: Str) {
+  var open = List<Enclosure>(), is_escaped = false, is_comment = false
 
   // The character before this one, unless it was escaped.
   var previous: Char? = ' '
@@ -210,16 +216,6 @@ fn prepare_for_shlex(line: Str) -> Text {
 
     // The second half of $$ doesn't begin anything.
     ends_process_id = c == '$' and previous == '$' and inside is not some(:single | :dollar_single)
-    needs_escape = match open {
-      [:double, _, ..] => c is '"' | '\\'
-      [first, ..] if first.is_expansion => true
-      else => ends_process_id
-    }
-
-    if c == '"' and previous == '$' and open.is_empty() { _ = prepared.pop() }
-    if needs_escape { prepared.push('\\') }
-    prepared.push_char(c)
-
     if is_escaped or ends_process_id {
       is_escaped = false
       previous = none
@@ -239,7 +235,6 @@ fn prepare_for_shlex(line: Str) -> Text {
 
   if open.any(enclosure => enclosure.is_expansion) { fail Problem.open_expansion }
   if is_escaped or not open.is_empty() { fail Problem.open_quote }
-  prepared
 }
 
 // `rest` is what follows a backslash in $'...'.
@@ -257,10 +252,4 @@ fn check_escape(rest: [u8]) {
   code = field[..size].parse_digits(radix) else fail Problem.bad_escape
   if code == 0 { fail Problem.zero_byte }
   if radix == 8 and code > 255 { fail Problem.bad_escape }
-}
-
-// Returns what's spelled by the inside of a $'...', or none if a line with it would be refused.
-pub fn unescape(inside: Str) -> Text? {
-  call = parse_line("$'{inside}'") catch _ { return none }
-  call?.program
 }

@@ -1,6 +1,6 @@
+import shlex
 import ./calls
 import ./editors
-import ./shell
 
 test "commands are split as a shell would, without the tool's name" {
   text = """
@@ -257,7 +257,14 @@ test "a line that can't be read in a script is refused" {
   too_deep = "t {`${a:-`.repeat(5000)}{`}`.repeat(5000)}"
   line = each(`t "$(a #)"`, "t \"`'`\"", "a[/t -v", too_deep)
   expect calls.find(line, "t") is none
-  expect parse(line) fails BadLine { number: 1, .. }
+  expect parse(line) fails BadLine { number: 1, problem: :not_one_call }
+}
+
+test "a case can't hide a second command" {
+  expect parse(`t "$(case a in a) b '"';; esac)" | c \'`) fails BadLine {
+    problem: :not_one_call,
+    ..,
+  }
 }
 
 test "whichever editors wrote the commands, they're read in full or refused" (

@@ -1,6 +1,6 @@
 // Finds the simple commands in a shell script, wherever bash could run them. It follows bash's
 // grammar only as far as it takes to tell a command from other text, and doesn't check it.
-import ./collected
+import shlex
 
 // A word without its quotes, and with its expansions as they were written.
 pub data Token {
@@ -22,6 +22,14 @@ pub fn commands(script: Str, wanted: Str) -> List<List<Token>> {
   var reader = Reader { text: text.bytes, line: 1, wanted }
   reader.read_commands(is_substitution: false)
   take reader.found
+}
+
+// Returns the words of a line, or none if it can't be read, or has more than a simple command.
+pub fn split(line: Str) -> List<Token>? {
+  text = "{line}\n"
+  var reader = Reader { text: text.bytes, line: 1, wanted: "" }
+  words = reader.read_command_words() catch _ { return none }
+  if reader.sees("\n") { words } else { none }
 }
 
 const word_enders = ascii_set(" \t\n|&;()<>")
@@ -283,6 +291,13 @@ fn Reader.reaches_end_of_arithmetic(edit self) -> Bool {
 }
 
 fn Reader.read_simple_command(edit self) {
+  words = @read_command_words()
+  if words.size == 1 and @sees("(") { return }  // A function is being defined.
+  if words.any(word => word.text.ends_with(@wanted)) { @found.push(words) }
+}
+
+// Passes over any redirections among them.
+fn Reader.read_command_words(edit self) -> List<Token> {
   var words = List<Token>(), position = Position.leading
   loop {
     @skip_blanks()
@@ -298,8 +313,7 @@ fn Reader.read_simple_command(edit self) {
     }
   }
 
-  if words.size == 1 and @sees("(") { return }  // A function is being defined.
-  if words.any(word => word.text.ends_with(@wanted)) { @found.push(words) }
+  words
 }
 
 // Each comes before any that it begins with.
@@ -384,7 +398,7 @@ fn Reader.read_word(edit self, position: Position) -> Token {
     if @peek() is some('\'' | '"' | '\\') or @sees("$'") or @sees("$\"") { word.is_quoted = true }
     if @eat("$'") {
       escaped = text_of(@read_single_quoted(has_escapes: true))
-      unescaped = collected.unescape(escaped)
+      unescaped = shlex.split("$'{escaped}'")?.first()
       if unescaped is none { word.is_readable = false }
       bytes.extend(unescaped else escaped)
     } else if @eat("'") {
