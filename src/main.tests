@@ -1385,3 +1385,36 @@ test "arithmetic in brackets doesn't end the options, and can't be left open" {
   Fs.write_file("cmds", "backup -v\nbackup --out $[n + 1 --ver\n")
   expect refusal("old new version -c cmds") == "cmds:2: a $[ $\{ $( or ` is left open"
 }
+
+test "the tool's folder may have an equals sign" {
+  write_backup_tables(false)
+  Fs.write_file("cmds", "/ws/label=linux/backup --ver /home\nws/label=mac/backup --ver /srv\n")
+  expect flagcheck("old new version --tool backup -c cmds") == 1
+  expect Stdout.out == """
+    Commands that silently change meaning: none found
+
+    Commands that now fail
+
+      With --version:
+        backup --ver /home  # collected
+          before: verbose, operand /home
+          after:  option '--ver' is ambiguous; possibilities: '--verbose' '--version'
+        backup --ver /srv  # collected
+          before: verbose, operand /srv
+          after:  option '--ver' is ambiguous; possibilities: '--verbose' '--version'
+        backup --ver
+          before: verbose
+          after:  option '--ver' is ambiguous; possibilities: '--verbose' '--version'
+          also:   --ve, --v
+
+    Rank  Name       Silent changes  Failures
+    1     --version  none            2 collected, 3 spellings
+
+    """
+}
+
+test "an assignment that ends with the tool's name is refused" {
+  Fs.write_file("cmds", "/ws/label=linux/backup --ver\nDIR=/opt/backup --ver\n")
+  expect refusal("old new version {each("--tool backup", "")} -c cmds")
+    == "cmds:2: a command has to begin with the tool's name"
+}
