@@ -267,6 +267,21 @@ test "a case can't hide a second command" {
   }
 }
 
+const folder_parts: List<Text> = ["", "a", "1", "é", "/", "-", "+", "=", "'='", "[1]", `${a:=b}`]
+
+test "a first word is taken for the tool just if it is in a script" {
+  line = "{each(folder_parts)}{each(folder_parts)}{each(folder_parts)}/t -v"
+  is_call = calls.find(line, "t") == [(1, :call(["-v"]))]
+  tools: List<Text?> = ["t", none]
+  for tool in tools {
+    if is_call {
+      expect parse(line, tool) == [["-v"]]
+    } else {
+      expect parse(line, tool) fails BadLine { number: 1, problem: :no_program }
+    }
+  }
+}
+
 test "whichever editors wrote the commands, they're read in full or refused" (
   lines: List<editors.Line>,
 ) {
