@@ -68,7 +68,9 @@ None.
   open counts as an open quote, since it hides all that follows.
 - A script whose expansions nest over 4,000 deep can't be read. Bash itself crashes before that.
 - A call with a zero byte in a word is listed as `a word can't be read`.
-- In a script, an option or an assignment is never the tool's name, even if it ends in `/TOOL`.
+- For `-c` and `-s` alike, an option or an assignment is never the tool's name, even if it's quoted
+  or ends in `/TOOL`. An assignment is a variable's name, any subscript, and then `=` or `+=`. So
+  `ws/label=mac/backup` is the tool, and `label=mac/backup` isn't.
 - With `--brief`, collected entries still come before generated ones, and are sorted by the words
   that are shown. An entry's count is of different commands, however many places each has.
 - With `--brief`, a command whose break depends on its operands is shown whole. It's only shortened

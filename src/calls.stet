@@ -1,5 +1,5 @@
 // Decides which of a script's commands are calls of the tool.
-import ./collected { without_folder }
+import ./collected { can_be_program, without_folder }
 import ./glibc { Command, Word }
 import ./shell { Token }
 
@@ -35,9 +35,7 @@ fn sightings(words: [Token], tool: Str) -> List<(Size, Sighting)> {
 }
 
 fn is_tool(word: Str, tool: Str) -> Bool {
-  without_folder(word) == without_folder(tool)
-    and not word.starts_with("-")
-    and not shell.is_assignment(word)
+  without_folder(word) == without_folder(tool) and can_be_program(word)
 }
 
 // Returns the position of the first word that isn't an assignment or a wrapper without options.

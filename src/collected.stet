@@ -80,7 +80,9 @@ pub fn parse(text: Str, tool: Str? = none) -> List<Command> {
   distinct_in_order(commands)
 }
 
-fn can_be_program(word: Str) -> Bool { not word.starts_with("-") and not word.has('=') }
+pub fn can_be_program(word: Str) -> Bool {
+  not word.starts_with("-") and not shell.is_assignment(word)
+}
 
 pub fn without_folder(program: Str) -> Str {
   claim not result.has('/')
