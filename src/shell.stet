@@ -35,6 +35,9 @@ pub fn split(line: Str) -> List<Token>? {
 const word_enders = ascii_set(" \t\n|&;()<>")
 const name_bytes = ascii_set_where(c => c is 'a'..='z' | 'A'..='Z' | '0'..='9' | '_')
 
+// These are most of the bytes in a word, and can't begin a quote or an expansion, or end the word.
+const plain_bytes = ascii_set_where(c => name_bytes.has(c) or c is '-' | '.' | '/')
+
 // Returns the size of the variable's name that `word` begins with, or 0.
 fn name_size(word: [u8]) -> Size {
   claim result <= word.size
@@ -186,7 +189,7 @@ fn Reader.eat_prefix_of_compound(edit self) -> Bool {
     while @eat_keyword("-p") or @eat_keyword("--") { @skip_blanks() }
   } else if @eat_keyword("coproc") {
     @skip_blanks()
-    if not @sees_compound() { @skip_name() }
+    if not @sees_compound() { @skip_all(name_bytes) }
     @skip_blanks()
   } else {
     return false
@@ -198,8 +201,8 @@ fn Reader.eat_prefix_of_compound(edit self) -> Bool {
   false
 }
 
-fn Reader.skip_name(edit self) {
-  while @peek() is some(byte) and name_bytes.has(byte) { _ = @next() }
+fn Reader.skip_all(edit self, set: AsciiSet) {
+  while @peek() is some(byte) and set.has(byte) { _ = @next() }
 }
 
 // Reads a keyword, and any words after it that aren't a command.
@@ -410,7 +413,9 @@ fn Reader.read_word(edit self, position: Position) -> Token {
     } else if @eat_expansion(:unquoted) or @eat_brackets(start, position) {
       bytes.extend(@since(part_start))
     } else if @sees_word() or (position is :regex and @sees("|")) {
-      bytes.push(@next())
+      _ = @next()
+      @skip_all(plain_bytes)
+      bytes.extend(@since(part_start))
     } else {
       break
     }
@@ -510,7 +515,7 @@ fn Reader.read_parameter(edit self, context: Context) {
 
   // In "${a:-'$(b)'}", b is run, but in "${a#'$(b)'}" it isn't.
   _ = @eat("!") or @eat("@") or @eat("*")
-  @skip_name()
+  @skip_all(name_bytes)
   if @eat("[") { @read_enclosed(']', :as_if_quoted) }
   has_default = ["-", "=", "+", ":-", ":=", ":+"].any(operator => @sees(operator))
   @read_enclosed('}', :as_if_quoted, expands_single_quotes: has_default)
