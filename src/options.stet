@@ -76,6 +76,8 @@ fn words_of(line: Str) -> List<Str> {
 }
 
 fn Table.add_line(edit self, words: [Str]) {
+  claim if (old self).has_no_repeats() { @has_no_repeats() }
+
   match words {
     [] => {}
     ["stop-at-operand"] => @stops_at_operand = true
@@ -93,6 +95,8 @@ fn Table.add_line(edit self, words: [Str]) {
 }
 
 fn Table.add(edit self, spelling: Str, argument: Argument, meaning: Str, val: Val) {
+  claim if (old self).has_no_repeats() { @has_no_repeats() }
+
   if spelling.strip_prefix("--") is some(name) {
     @add_long(Long { name: long_name(name), argument, meaning, val })
     return
