@@ -64,11 +64,13 @@ commands may have any of them.
 the tool's name. That's the name given to `--tool`, ignoring anything up to the last slash in
 either. The first line that differs is refused, so take off `sudo`, and leave out other programs'
 lines. Without `--tool`, every command has to match the file's first in that way, and the report
-says `tool`. So a file that's all `sudo` lines is only caught if you give `--tool`.
+says `tool`. So a file that's all `sudo` lines is only caught if you give `--tool`. The tool's
+folder may have an equals sign, as in `/ws/label=linux/backup`, but an assignment such as
+`DIR=/opt/backup` is refused.
 
 A pipe or a redirection is refused, since what follows isn't the tool's. Variables and globs aren't
 expanded, so options inside a variable are never seen. Here and in scripts, `$"..."` is read just as
-`"..."` is, with no translation.
+`"..."` is, with no translation, and `${...}` and `$[...]` stay in one word as they were written.
 
 If the old table has `stop-at-operand`, `backup $OPTS --ver` is refused until you write the variable
 out, since it would be taken for the operand that ends the options. That's only when the command
@@ -146,6 +148,10 @@ The proofs begin once each line has been read into a table or split into words, 
 whatever the C code answers. They cover how the report's entries, counts, places and ranks are
 worked out. Printing them is only tested, apart from what's under "The report" below.
 
+- **Slips that look safe.** No name is judged against an old table that has neither an option nor
+  `stop-at-operand`. No table that's tried has a long name with a comma or a long dash, since each
+  name is checked as it goes in. The explanations, and that nothing else is refused for these
+  reasons, are only tested.
 - **Whose commands.** A file of commands is accepted exactly when every line can be split, no first
   word looks like an option or an assignment, and all name one program, which is `--tool` if that's
   given. Each command from `-c` comes from one of those lines. What looks like an option or an
@@ -187,13 +193,15 @@ worked out. Printing them is only tested, apart from what's under "The report" b
 Only tested:
 - The C wrapper, and that reordering the collected commands doesn't change a byte of the report.
 - That every name and file on the command line is passed on, and each file is used for its own job.
-- Reading a line of a table, or splitting a command.
+- Reading a line of a table, or splitting a command. test/real_words.py has bash run randomly quoted
+  calls, and checks that `-c` and `-s` show the words that it passed.
 - Printing: how an entry is written, which heading it's under and in what order, and all that
   follows the failures, including the ranking's table.
 - Finding scripts, and the calls in them and their lines. test/real_bash.py has bash run random
   scripts, and checks that the report has just the calls that it made.
-- That a call gets the same verdict from a script as from `-c`, and that reordering or repeating
-  `-s` doesn't change a byte of the report.
+- That a line which `-c` accepts has the same words and verdict as that call in a script. One reader
+  splits both.
+- That reordering or repeating `-s` doesn't change a byte of the report.
 - Refusing a name that looks like a file, or a command with a variable before an option.
 - That generation is enough: in small random tables, whenever a command of one or two sample words
   breaks, a generated one does too. The known exception is `--=VALUE`, which NOTES.md describes.
