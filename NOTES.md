@@ -1,9 +1,5 @@
 # Notes
 
-## Open questions
-- Should `'label=mac/backup' --ver` count as a call? Bash runs it, since the quotes stop it from
-  being an assignment. `-s` passes over it, so `-c` refuses it.
-
 ## Rules that must always hold
 1. Every break that I'm shown comes with a command that worked before, and now fails or does
    something else.

@@ -66,7 +66,8 @@ either. The first line that differs is refused, so take off `sudo`, and leave ou
 lines. Without `--tool`, every command has to match the file's first in that way, and the report
 says `tool`. So a file that's all `sudo` lines is only caught if you give `--tool`. The tool's
 folder may have an equals sign, as in `/ws/label=linux/backup`, but an assignment such as
-`DIR=/opt/backup` is refused.
+`DIR=/opt/backup` is refused. Quotes make no difference, so `'label=mac/backup' --ver` isn't a call,
+though bash would run it.
 
 A pipe or a redirection is refused, since what follows isn't the tool's. Variables and globs aren't
 expanded, so options inside a variable are never seen. Here and in scripts, `$"..."` is read just as
