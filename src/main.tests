@@ -7,9 +7,9 @@ import ./probes
 
 fn sample_files() -> FakeDisk {
   var disk = FakeDisk.new()
-  disk.files["old"] = copy "verbose none -v --verbose\n".bytes
-  disk.files["new"] = copy "verbose none -v --verbose\nversion none --?\n".bytes
-  disk.files["bad"] = copy "# It's neither a table nor a command.\nverbose 'flag -v\n".bytes
+  disk.write_file("old", "verbose none -v --verbose\n")
+  disk.write_file("new", "verbose none -v --verbose\nversion none --?\n")
+  disk.write_file("bad", "# It's neither a table nor a command.\nverbose 'flag -v\n")
   disk
 }
 
@@ -22,6 +22,23 @@ fn flagcheck(line: Str) -> u8 {
   Env.arguments = line.words().map(word => Text(word))
   Stdout.out.clear()
   main()
+}
+
+// Runs a command line that has to be refused, and returns the explanation.
+fn refusal(line: Str) -> Text {
+  Log.lines.clear()
+  expect flagcheck(line) == 2
+  expect Stdout.out == ""
+  [explanation] = Log.lines else panic("a refusal is explained in one line")
+  explanation.strip_prefix("flagcheck: ") else panic("a refusal begins with the program's name")
+}
+
+// Replaces the sample tables with larger ones. Each has `stop-at-operand` if it's asked for.
+fn write_tables(old_stops: Bool = false, new_stops: Bool = false) {
+  lines = "verbose none -v --verbose\noutput required -o --output\ncolor optional --color\n"
+  stop = "stop-at-operand\n"
+  Fs.write_file("old", "{lines}{if old_stops { stop } else { "" }}")
+  Fs.write_file("new", "{lines}new none --?\n{if new_stops { stop } else { "" }}")
 }
 
 test "the exit code says whether any name is safe" {
@@ -45,9 +62,9 @@ test "names that tie are listed in the order they were given in" {
 }
 
 test "a report has the tool's name, and tells capitals apart" {
-  Fs.files["old"] = copy "Out required -O --Out\nout none -o --out\n".bytes
-  Fs.files["new"] = copy "Out required -O --Out\nout none -o --out\nnew none --?\n".bytes
-  Fs.files["commands"] = copy "./backup --Ou 'A b' -o\nbackup --ou\nbackup -O\n".bytes
+  Fs.write_file("old", "Out required -O --Out\nout none -o --out\n")
+  Fs.write_file("new", "Out required -O --Out\nout none -o --out\nnew none --?\n")
+  Fs.write_file("commands", "./backup --Ou 'A b' -o\nbackup --ou\nbackup -O\n")
   expect flagcheck("old new Ou -c commands --tool backup") == 1
   expect Stdout.out == """
     Commands that silently change meaning
@@ -99,8 +116,7 @@ table Mistake  | line: Str           | message: Str {
 
 test "a mistake in the input is explained" {
   mistake = each(Mistake.all)
-  expect flagcheck(mistake.line) == 2
-  expect Stdout.out == "" and Log.lines == ["flagcheck: {mistake.message}"]
+  expect refusal(mistake.line) == mistake.message
 }
 
 test "an index outside the table stops the run with an explanation" {
@@ -137,28 +153,27 @@ test "a wrong answer about the last name stops the run too" {
 }
 
 test "a wrong command line isn't taken for a verdict" {
-  expect flagcheck(each("", "old", "old new a --bogus")) == 2
-  expect Stdout.out == ""
+  _ = refusal(each("", "old", "old new a --bogus"))
 }
 
 test "a second file of commands can't push out the first" {
-  Fs.files["nightly"] = copy "tool --ver\n".bytes
-  Fs.files["weekly"] = copy "tool -v\n".bytes
-  expect flagcheck("old new version -c nightly {each("-c", "--commands")} weekly") == 2
-  expect Stdout.out == "" and Log.lines == ["flagcheck: --commands was given twice (see --help)"]
+  Fs.write_file("nightly", "tool --ver\n")
+  Fs.write_file("weekly", "tool -v\n")
+  expect refusal("old new version -c nightly {each("-c", "--commands")} weekly")
+    == "--commands was given twice (see --help)"
 }
 
 test "a file whose lines end with a lone CR isn't taken for one comment" {
-  Fs.files["old"] = copy "# The options\rverbose none -v --verbose\r".bytes
-  expect flagcheck("old new ver") == 2
+  Fs.write_file("old", "# The options\rverbose none -v --verbose\r")
+  expect refusal("old new ver").ends_with("a CR by itself")
 
-  Fs.files["old"] = copy "verbose none -v --verbose\n".bytes
-  Fs.files["commands"] = copy "# Nightly\rtool --ver\r".bytes
-  expect flagcheck("old new ver -c commands") == 2
+  Fs.write_file("old", "verbose none -v --verbose\n")
+  Fs.write_file("commands", "# Nightly\rtool --ver\r")
+  expect refusal("old new ver -c commands").ends_with("a CR by itself")
 }
 
 test "a byte order mark where two files were joined isn't part of a meaning" {
-  Fs.files["new"] = copy "version none --?\n\u{feff}verbose none -v --verbose\n".bytes
+  Fs.write_file("new", "version none --?\n\u{feff}verbose none -v --verbose\n")
   expect flagcheck("old new about") == 0
 }
 
@@ -172,27 +187,24 @@ table Sample | line: Str {
 
 test "reordering the collected commands doesn't change a byte" (samples: List<Sample>, seed: u64) {
   var lines = samples.map(sample => sample.line)
-  Fs.files["commands"] = lines.join("\n").into_bytes()
+  Fs.write_file("commands", lines.join("\n"))
   arguments = "old new ver version -c commands {each("", "--brief")}"
   expect flagcheck(arguments) == 1
   first_report = copy Stdout.out
 
   var rng = random.new(seed)
   rng.shuffle(edit lines)
-  Fs.files["commands"] = lines.join("\n").into_bytes()
+  Fs.write_file("commands", lines.join("\n"))
   expect flagcheck(arguments) == 1
   expect Stdout.out == first_report
 }
 
 test "a file that's taken for a name doesn't win the ranking" {
-  Fs.files["nightly.txt"] = copy "backup --ver /home\n".bytes
-  Fs.files["weekly.txt"] = copy "backup --ve /srv\n".bytes
-  expect flagcheck("old new version {each("-c nightly.txt", "")} weekly.txt") == 2
-  expect Stdout.out == ""
-  expect Log.lines == [
-    "flagcheck: can't try weekly.txt: it looks like a file. -c takes one file of commands, "
-      + "and a name with a dot or a slash needs its dashes, as in: -- --weekly.txt",
-  ]
+  Fs.write_file("nightly.txt", "backup --ver /home\n")
+  Fs.write_file("weekly.txt", "backup --ve /srv\n")
+  expect refusal("old new version {each("-c nightly.txt", "")} weekly.txt")
+    == "can't try weekly.txt: it looks like a file. -c takes one file of commands, "
+      + "and a name with a dot or a slash needs its dashes, as in: -- --weekly.txt"
 }
 
 // How a path can begin or end.
@@ -216,12 +228,11 @@ fn Given.is_name(self) -> Bool { @has_dashes or (@start is :plain and @end is :p
 
 test "every name is ranked, unless a path is among them" (first: Given, rest: List<Given>) {
   all = [first] + rest
-  code = flagcheck("old new -- {all.map(given => given.word()).join(" ")}")
+  line = "old new -- {all.map(given => given.word()).join(" ")}"
   if all.first_where(given => not given.is_name()) is some(path) {
-    expect code == 2 and Stdout.out == ""
-    expect Log.lines[0].starts_with("flagcheck: can't try {path.word()}: it looks like a file")
+    expect refusal(line).starts_with("can't try {path.word()}: it looks like a file")
   } else {
-    expect code == 0 and all.all(given => Stdout.out.contains(" --{given.name()} "))
+    expect flagcheck(line) == 0 and all.all(given => Stdout.out.contains(" --{given.name()} "))
   }
 }
 
@@ -254,18 +265,15 @@ test "another program's line isn't counted as the tool's" {
     ("LANG=C backup --ver", "LANG=C"),
   )
 
-  Fs.files["jobs"] = "# nightly\n{line}\n".into_bytes()
-  expect flagcheck("old new version -c jobs --tool backup") == 2
-  expect Stdout.out == ""
-  expect Log.lines == ["flagcheck: jobs:2: {wrong_first_word} {program}, and --tool is backup"]
+  Fs.write_file("jobs", "# nightly\n{line}\n")
+  expect refusal("old new version -c jobs --tool backup")
+    == "jobs:2: {wrong_first_word} {program}, and --tool is backup"
 }
 
 test "without --tool, every line has to name what the first command does" {
-  Fs.files["jobs"] = copy "backup -v /home\n/usr/bin/backup -v /srv\n\nrsync --ver a b\n".bytes
-  expect flagcheck("old new version -c jobs") == 2
-  expect Stdout.out == ""
-  expect Log.lines
-    == ["flagcheck: jobs:4: {wrong_first_word} rsync, and the first command with backup"]
+  Fs.write_file("jobs", "backup -v /home\n/usr/bin/backup -v /srv\n\nrsync --ver a b\n")
+  expect refusal("old new version -c jobs")
+    == "jobs:4: {wrong_first_word} rsync, and the first command with backup"
 }
 
 // Only the first four are the same program.
@@ -292,10 +300,10 @@ fn Job.differs_from(self, other: FirstWord) -> Bool {
   @first_word is some(word) and word.program != other.program
 }
 
-fn flagcheck_jobs(jobs: [Job], tool: FirstWord?) -> u8 {
-  Fs.files["jobs"] = jobs.map(job => job.line()).join("\n").into_bytes()
-  Log.lines.clear()
-  flagcheck("old new version -c jobs {tool.map(given => "--tool {given.text}") else ""}")
+// Returns the command line that checks them.
+fn write_jobs(jobs: [Job], tool: FirstWord?) -> Text {
+  Fs.write_file("jobs", jobs.map(job => job.line()).join("\n"))
+  "old new version -c jobs {tool.map(given => "--tool {given.text}") else ""}"
 }
 
 test "there's a report just if every line names the one tool, in any order" (
@@ -306,60 +314,52 @@ test "there's a report just if every line names the one tool, in any order" (
   expected = tool else jobs.filter_map(job => job.first_word).first() else FirstWord.bare
   if jobs.find_where(job => job.differs_from(expected)) is some(at) {
     found = jobs[at].first_word else panic("a comment never differs")
-    expect flagcheck_jobs(jobs, tool) == 2 and Stdout.out == ""
-    expect Log.lines[0].starts_with("flagcheck: jobs:{at + 1}: {wrong_first_word} {found.text}, ")
-    expect Log.lines[0].ends_with(" {expected.text}")
+    explanation = refusal(write_jobs(jobs, tool))
+    expect explanation.starts_with("jobs:{at + 1}: {wrong_first_word} {found.text}, ")
+    expect explanation.ends_with(" {expected.text}")
   }
 
   own = jobs.filter(job => not job.differs_from(expected))
-  expect flagcheck_jobs(own, tool) == 1
+  expect flagcheck(write_jobs(own, tool)) == 1
   expect Stdout.out.contains("    {shlex.quote(tool?.text else "tool")} --ver  # collected\n")
     == own.any(job => job.first_word is not none and job.arguments is :breaks)
 
   var rng = random.new(seed)
   for given in [jobs, own] {
-    in_order = (flagcheck_jobs(given, tool), copy Stdout.out)
+    in_order = (flagcheck(write_jobs(given, tool)), copy Stdout.out)
     var shuffled = copy given
     rng.shuffle(edit shuffled)
-    expect (flagcheck_jobs(shuffled, tool), copy Stdout.out) == in_order
+    expect (flagcheck(write_jobs(shuffled, tool)), copy Stdout.out) == in_order
   }
 }
 
-fn write_tables(old_stops: Bool, new_stops: Bool) {
-  options = "verbose none -v --verbose\noutput required -o --output\n"
-  Fs.files["old"] = "{options}{if old_stops { "stop-at-operand" } else { "" }}".into_bytes()
-  Fs.files["new"] =
-    "{options}version none --?\n{if new_stops { "stop-at-operand" } else { "" }}".into_bytes()
-}
-
 test "a variable that's taken for an operand can't hide a break" {
-  write_tables(true, true)
-  Fs.files["jobs"] = copy "backup -v /srv\nbackup -v $OPTS \"$@\" --ver /home\n".bytes
-  expect flagcheck("old new version -c jobs --tool backup") == 2
-  expect Stdout.out == ""
-  expect Log.lines == [
-    "flagcheck: can't check backup -v '$OPTS' '$@' --ver /home: a variable is taken for the "
-      + "operand that ends the options, but nothing can tell what it holds, so write it out",
-  ]
+  write_tables(old_stops: true, new_stops: true)
+  Fs.write_file("jobs", "backup -v /srv\nbackup -v $OPTS \"$@\" --ver /home\n")
+  expect refusal("old new version -c jobs --tool backup")
+    == "can't check backup -v '$OPTS' '$@' --ver /home: a variable is taken for the "
+      + "operand that ends the options, but nothing can tell what it holds, so write it out"
 }
 
 test "the same command is refused for its variable, whichever line comes first" {
-  write_tables(true, true)
-  Fs.files["jobs"] = copy each("t $A --ver -- x\nt $B -v\n", "t $B -v\nt $A --ver -- x\n").bytes
-  expect flagcheck("old new version -c jobs") == 2
-  expect Log.lines[0].starts_with("flagcheck: can't check tool '$A' --ver -- x: ")
+  write_tables(old_stops: true, new_stops: true)
+  Fs.write_file("jobs", each("t $A --ver -- x\nt $B -v\n", "t $B -v\nt $A --ver -- x\n"))
+  expect refusal("old new version -c jobs").starts_with("can't check tool '$A' --ver -- x: ")
 }
 
 test "other commands with variables are checked" {
-  write_tables(true, true)
-  Fs.files["jobs"] = copy """
-    /usr/bin/backup --out $DIR --ver
-    ./backup --out $DIR --ver
-    backup --ver "$T" rsync -a
-    backup -v -- $FILE -x
-    backup $OPTS -- x
-    backup $OPTS - x
-    """.bytes
+  write_tables(old_stops: true, new_stops: true)
+  Fs.write_file(
+    "jobs",
+    """
+      /usr/bin/backup --out $DIR --ver
+      ./backup --out $DIR --ver
+      backup --ver "$T" rsync -a
+      backup -v -- $FILE -x
+      backup $OPTS -- x
+      backup $OPTS - x
+      """,
+  )
   expect flagcheck("old new version -c jobs --tool backup") == 1
   expect Stdout.out == """
     Commands that silently change meaning: none found
@@ -418,7 +418,7 @@ fn has_variable_before_option(pieces: [Piece]) -> Bool {
 }
 
 fn flagcheck_line(words: [Str]) -> u8 {
-  Fs.files["jobs"] = "backup -v\nbackup {words.join(" ")}\n".into_bytes()
+  Fs.write_file("jobs", "backup -v\nbackup {words.join(" ")}\n")
   flagcheck("old new version -c jobs")
 }
 
@@ -435,7 +435,7 @@ test "a variable before an option is refused, and any other can't hide a break" 
   expect Stdout.out.is_empty() == is_refused
 
   // If the line breaks when its variables hold -v, it has to be counted or refused as it stands.
-  write_tables(true, true)
+  write_tables(old_stops: true, new_stops: true)
   if pieces.has(:dashes_as_value) { return }  // NOTES.md has this exception.
   _ = flagcheck_line(pieces.map(piece => if piece.role is :variable { "-v" } else { piece.text }))
   if Stdout.out.contains("1 collected") {
@@ -445,18 +445,15 @@ test "a variable before an option is refused, and any other can't hide a break" 
 }
 
 test "a word that isn't UTF-8 isn't blamed on a quote" {
-  Fs.files["jobs"] = copy `backup --ver $'caf\xe9'`.bytes
-  expect flagcheck("old new version -c jobs --tool backup") == 2
-  expect Stdout.out == ""
-  expect Log.lines == [
-    "flagcheck: jobs:1: a word isn't UTF-8: the escapes in each $'...' have to spell whole characters",
-  ]
+  Fs.write_file("jobs", `backup --ver $'caf\xe9'`)
+  expect refusal("old new version -c jobs --tool backup")
+    == "jobs:1: a word isn't UTF-8: the escapes in each $'...' have to spell whole characters"
 }
 
 test "letters that didn't change aren't blamed for one that did" {
-  Fs.files["old"] = copy "all none -a\nbrief none -b\nvolume required -V\n".bytes
-  Fs.files["new"] = copy "all none -a\nbrief none -b\nvariant required -V\nquiet none --?\n".bytes
-  Fs.files["jobs"] = copy "tool -aVALUE\n".bytes
+  Fs.write_file("old", "all none -a\nbrief none -b\nvolume required -V\n")
+  Fs.write_file("new", "all none -a\nbrief none -b\nvariant required -V\nquiet none --?\n")
+  Fs.write_file("jobs", "tool -aVALUE\n")
   expect flagcheck("old new quiet -c jobs") == 1
   expect Stdout.out == """
     Commands that silently change meaning
@@ -478,7 +475,7 @@ test "letters that didn't change aren't blamed for one that did" {
 }
 
 test "calls are found in pipelines, loops, cases and functions" {
-  write_tables(false, false)
+  write_tables()
   Fs.write_file(
     "nightly",
     """
@@ -540,7 +537,7 @@ test "calls are found in pipelines, loops, cases and functions" {
 }
 
 test "calls are found in expansions, and not in literal text" {
-  write_tables(false, false)
+  write_tables()
   Fs.write_file(
     "a.sh",
     """
@@ -601,7 +598,7 @@ test "calls are found in expansions, and not in literal text" {
 }
 
 test "a call in a script counts against each name that breaks it" {
-  write_tables(false, false)
+  write_tables()
   Fs.write_file("a.sh", "set -e\ntime backup --ver 2 > log || echo failed\n")
   expect flagcheck("old new ver version quiet --tool backup -s a.sh") == 0
   expect Stdout.out == """
@@ -610,11 +607,11 @@ test "a call in a script counts against each name that breaks it" {
       With --ver:
         backup --ver 2  # collected
           before: verbose, operand 2
-          after:  version, operand 2
+          after:  new, operand 2
           at:     a.sh:2
         backup --ver
           before: verbose
-          after:  version
+          after:  new
 
     Commands that now fail
 
@@ -645,7 +642,7 @@ test "a call in a script counts against each name that breaks it" {
 }
 
 test "a place that isn't checked doesn't count against a name" {
-  write_tables(false, false)
+  write_tables()
   Fs.write_file("a.sh", "xargs backup --ver < list\nsh -c 'backup --ver'\nmybackup --ver\n")
   expect flagcheck("old new quiet --tool backup -s a.sh") == 0
   expect Stdout.out == """
@@ -672,8 +669,7 @@ test "scripts need --tool, and paths that can be opened" {
     ("--tool backup -s a.sh -s missing", `"missing": no such file or folder`),
   )
 
-  expect flagcheck("old new version {options}") == 2
-  expect Stdout.out == "" and Log.lines == ["flagcheck: {message}"]
+  expect refusal("old new version {options}") == message
 }
 
 test "a call gets the same verdict from a script as from a file of commands" (pieces: List<Piece>) {
@@ -702,7 +698,7 @@ test "a call gets the same verdict from a script as from a file of commands" (pi
 }
 
 test "a folder is searched for scripts, and their calls join those from -c" {
-  write_tables(false, false)
+  write_tables()
   Fs.write_file("list", "backup --ver a\nbackup --ver b\n")
   Fs.write_file("jobs/z.sh", "backup --ver a; backup --ver 'a'\nbackup --colr\n")
   Fs.write_file("jobs/sub/weekly", "#!/usr/bin/env bash\n./backup --ver a\n")
@@ -748,7 +744,7 @@ test "a folder is searched for scripts, and their calls join those from -c" {
 }
 
 test "what can't be checked is listed, and doesn't stop the run" {
-  write_tables(true, true)
+  write_tables(old_stops: true, new_stops: true)
   Fs.write_file(
     "jobs/a.sh",
     """
@@ -835,8 +831,7 @@ test "what can't be opened is listed if it's in a folder, and refused if it's gi
     Scripts read: 2. Calls checked: 3.
     """)
 
-  expect flagcheck("old new quiet --tool backup -s jobs -s jobs/{each("secret.sh", "shut")}") == 2
-  expect Stdout.out == ""
+  _ = refusal("old new quiet --tool backup -s jobs -s jobs/{each("secret.sh", "shut")}")
 }
 
 table ScriptPath | text: Str {
@@ -861,22 +856,15 @@ test "reordering or repeating -s doesn't change a byte" (paths: List<ScriptPath>
 }
 
 test "a wrong answer about a script's call stops the run too" {
-  write_tables(true, true)
+  write_tables(old_stops: true, new_stops: true)
   Fs.write_file("a.sh", "backup --ver\n")
-  Glibc.parse.answer_next([glibc.Answer.accepted([:long(2, none)])])
+  Glibc.parse.answer_next([glibc.Answer.accepted([:long(3, none)])])
   expect flagcheck("old new version --tool backup -s a.sh") == 3
   expect Stdout.out == ""
 }
 
-fn write_backup_tables(stops: Bool) {
-  options = "verbose none -v --verbose\noutput required -o --output\ncolor optional --color\n"
-  mode = if stops { "stop-at-operand\n" } else { "" }
-  Fs.write_file("old", "{options}{mode}")
-  Fs.write_file("new", "{options}new none --?\n{mode}")
-}
-
 test "commands that are the same without operands share an entry, with all their places" {
-  write_backup_tables(false)
+  write_tables()
   Fs.write_file(
     "jobs/a.sh",
     "#!/bin/sh\nbackup --ver /srv\n\n\n\n\n\n\n\nbackup /etc --ver; backup --ver /srv\n",
@@ -907,7 +895,7 @@ test "commands that are the same without operands share an entry, with all their
 }
 
 test "a brief entry keeps its options and their values as they were written" {
-  write_backup_tables(false)
+  write_tables()
   Fs.write_file(
     "cmds",
     """
@@ -959,7 +947,7 @@ test "a brief entry keeps its options and their values as they were written" {
 }
 
 test "a brief entry leaves out the -- that ends the options, and not one that's a value" {
-  write_backup_tables(false)
+  write_tables()
   Fs.write_file(
     "cmds",
     """
@@ -1000,7 +988,7 @@ test "a brief entry leaves out the -- that ends the options, and not one that's 
 }
 
 test "--brief leaves invalid commands, unchecked places and the counts as they are" {
-  write_backup_tables(true)
+  write_tables(old_stops: true, new_stops: true)
   Fs.write_file(
     "run.sh",
     """
@@ -1051,7 +1039,7 @@ test "--brief leaves invalid commands, unchecked places and the counts as they a
 }
 
 test "a brief report counts different commands, from -c and from scripts" {
-  write_backup_tables(false)
+  write_tables()
   Fs.write_file(
     "cmds",
     """
@@ -1111,7 +1099,7 @@ test "a brief report counts different commands, from -c and from scripts" {
 }
 
 test "--brief changes nothing if no command breaks" {
-  write_backup_tables(false)
+  write_tables()
   Fs.write_file("cmds", "backup --ver /home\nbackup /srv --colour\n")
   expect flagcheck("old new json -c cmds --tool backup --brief") == 0
   expect Stdout.out == """
@@ -1131,12 +1119,12 @@ test "--brief changes nothing if no command breaks" {
 }
 
 test "--brief takes no value" {
-  expect flagcheck("old new version --brief=yes") == 2
+  _ = refusal("old new version --brief=yes")
   expect flagcheck("old new --brief about") == 0
 }
 
 test "a brief report keeps the operands that a break depends on" {
-  write_tables(false, true)
+  write_tables(new_stops: true)
   Fs.write_file("a.sh", "backup /home -v\nbackup --ver /home\nbackup --ver /srv\n")
   expect flagcheck("old new ver --tool backup -s a.sh --brief") == 1
   expect Stdout.out.starts_with("""
@@ -1145,7 +1133,7 @@ test "a brief report keeps the operands that a break depends on" {
       With --ver:
         backup --ver  # 2 collected
           before: verbose
-          after:  version
+          after:  new
           at:     a.sh:2, a.sh:3
         backup /home -v  # collected
           before: verbose, operand /home
@@ -1156,11 +1144,11 @@ test "a brief report keeps the operands that a break depends on" {
 }
 
 test "a value that becomes an operand is left out of a brief after:" {
-  write_tables(false, false)
+  write_tables()
   Fs.write_file("jobs", "backup --out a /home\n")
   expect flagcheck("old new out --tool backup -c jobs --brief") == 1
   expect Stdout.out.contains(
-    "    backup --out a  # collected\n      before: output=a\n      after:  version\n"
+    "    backup --out a  # collected\n      before: output=a\n      after:  new\n"
   )
 }
 
@@ -1208,25 +1196,17 @@ test "a wrong answer about a shortened command stops the run too" {
   expect Stdout.out == ""
 }
 
-// Runs a command line that has to be refused, and returns the explanation.
-fn refusal(line: Str) -> Text {
-  Log.lines.clear()
-  expect flagcheck(line) == 2
-  expect Stdout.out == ""
-  Log.lines.join("\n").trim_prefix("flagcheck: ")
-}
-
 const pasted = "can't be an option, since it has a comma or a long dash"
 
 test "a name with pasted punctuation doesn't look safer than the real one" {
-  write_backup_tables(false)
+  write_tables()
   expect refusal("old new version ver, show-version") == "can't try --ver,: --ver, {pasted}"
   expect refusal("old new \u{2014}version")
     == "can't try --\u{2014}version: --\u{2014}version {pasted}"
 }
 
 test "a comma that's copied from a tool's help isn't part of an option" {
-  write_backup_tables(false)
+  write_tables()
   Fs.write_file(
     "old",
     "verbose none -v --verbose\noutput required -o --output\ncolor optional --color, --colour\n",
@@ -1278,7 +1258,7 @@ test "a comma or a long dash is harmless outside a long name" {
 }
 
 test "an empty old table doesn't make every name safe" {
-  write_backup_tables(false)
+  write_tables()
   Fs.write_file(
     "released",
     each("", "# MEANING  ARGUMENT  SPELLINGS\n\n", "\u{feff}", " \t\r\n  # stop-at-operand\r\n"),
@@ -1296,7 +1276,7 @@ test "an old table may have only stop-at-operand, and a proposed one may be empt
 }
 
 test "a dollar sign that opens a string isn't part of the word" {
-  write_backup_tables(false)
+  write_tables()
   Fs.write_file(
     "job.sh",
     """
@@ -1339,7 +1319,7 @@ test "a dollar sign that opens a string isn't part of the word" {
 }
 
 test "arithmetic in brackets doesn't make a collected command invalid" {
-  write_backup_tables(false)
+  write_tables()
   Fs.write_file(
     "cmds",
     """
@@ -1377,7 +1357,7 @@ test "arithmetic in brackets doesn't make a collected command invalid" {
 }
 
 test "arithmetic in brackets doesn't end the options, and can't be left open" {
-  write_backup_tables(true)
+  write_tables(old_stops: true, new_stops: true)
   Fs.write_file("cmds", "backup --out $[n + 1] --ver\n")
   expect flagcheck("old new version -c cmds") == 1
   expect Stdout.out.contains("    tool --out '$[n + 1]' --ver  # collected\n")
@@ -1387,7 +1367,7 @@ test "arithmetic in brackets doesn't end the options, and can't be left open" {
 }
 
 test "the tool's folder may have an equals sign" {
-  write_backup_tables(false)
+  write_tables()
   Fs.write_file("cmds", "/ws/label=linux/backup --ver /home\nws/label=mac/backup --ver /srv\n")
   expect flagcheck("old new version --tool backup -c cmds") == 1
   expect Stdout.out == """
