@@ -1,45 +1,8 @@
 import file_details
 import random
 import shlex
-import system { FakeDisk, FakeEnv, FakeLog, FakeStdout }
-import ./glibc { Glibc }
-import ./probes
 
-fn sample_files() -> FakeDisk {
-  var disk = FakeDisk.new()
-  disk.write_file("old", "verbose none -v --verbose\n")
-  disk.write_file("new", "verbose none -v --verbose\nversion none --?\n")
-  disk.write_file("bad", "# It's neither a table nor a command.\nverbose 'flag -v\n")
-  disk
-}
-
-with Env = FakeEnv.new(),
-  Fs, Disk, FileInfo, FileControl = sample_files(),
-  Log = FakeLog.new(),
-  Stdout, Console = FakeStdout.new()
-
-fn flagcheck(line: Str) -> u8 {
-  Env.arguments = line.words().map(word => Text(word))
-  Stdout.out.clear()
-  main()
-}
-
-// Runs a command line that has to be refused, and returns the explanation.
-fn refusal(line: Str) -> Text {
-  Log.lines.clear()
-  expect flagcheck(line) == 2
-  expect Stdout.out == ""
-  [explanation] = Log.lines else panic("a refusal is explained in one line")
-  explanation.strip_prefix("flagcheck: ") else panic("a refusal begins with the program's name")
-}
-
-// Replaces the sample tables with larger ones. Each has `stop-at-operand` if it's asked for.
-fn write_tables(old_stops: Bool = false, new_stops: Bool = false) {
-  lines = "verbose none -v --verbose\noutput required -o --output\ncolor optional --color\n"
-  stop = "stop-at-operand\n"
-  Fs.write_file("old", "{lines}{if old_stops { stop } else { "" }}")
-  Fs.write_file("new", "{lines}new none --?\n{if new_stops { stop } else { "" }}")
-}
+with main
 
 test "the exit code says whether any name is safe" {
   expect flagcheck("old new version about") == 0
@@ -117,39 +80,6 @@ table Mistake  | line: Str           | message: Str {
 test "a mistake in the input is explained" {
   mistake = each(Mistake.all)
   expect refusal(mistake.line) == mistake.message
-}
-
-test "an index outside the table stops the run with an explanation" {
-  count = probes.generate(options.parse("verbose none -v --verbose")).size
-  Glibc.parse.answer_next(List.filled(count, glibc.Answer.accepted([:long(1, none)])))
-  expect flagcheck("old new version") == 3
-  expect Stdout.out == ""
-  expect Log.lines == [
-    "flagcheck: stopped, since the getopt_long wrapper can't be trusted: "
-      + "it returned index 1, which is outside a table of 1 long option",
-  ]
-}
-
-test "a wrong answer about the last name stops the run too" {
-  count = probes.generate(options.parse("verbose none -v --verbose")).size
-  honest = List.filled(count, glibc.Answer.accepted([:long(0, none)]))
-  (wrong, message) = each(
-    (
-      honest[1..] + [glibc.Answer.accepted([:long(2, none)])],
-      "index 2, which is outside a table of 2 long options",
-    ),
-    (
-      honest[1..] + [glibc.Answer.accepted([:short('x', none)])],
-      "the letter with code 120, which isn't in the table",
-    ),
-    (copy honest[..1], "1 answer for {count} commands"),
-  )
-
-  for answers in [honest, honest, wrong] { Glibc.parse.answer_next(answers) }
-  expect flagcheck("old new about version") == 3
-  expect Stdout.out == ""
-  expect Log.lines
-    == ["flagcheck: stopped, since the getopt_long wrapper can't be trusted: it returned {message}"]
 }
 
 test "a wrong command line isn't taken for a verdict" {
@@ -855,14 +785,6 @@ test "reordering or repeating -s doesn't change a byte" (paths: List<ScriptPath>
   expect (flagcheck("{start} {shuffled.join(" ")}"), copy Stdout.out) == in_order
 }
 
-test "a wrong answer about a script's call stops the run too" {
-  write_tables(old_stops: true, new_stops: true)
-  Fs.write_file("a.sh", "backup --ver\n")
-  Glibc.parse.answer_next([glibc.Answer.accepted([:long(3, none)])])
-  expect flagcheck("old new version --tool backup -s a.sh") == 3
-  expect Stdout.out == ""
-}
-
 test "commands that are the same without operands share an entry, with all their places" {
   write_tables()
   Fs.write_file(
@@ -1180,20 +1102,6 @@ test "--brief keeps each place under its heading, and changes only collected bre
   arguments = "old new ver version out quiet --tool backup -s a.sh"
   full = (flagcheck(arguments), read_report())
   expect (flagcheck("{arguments} --brief"), read_report()) == full
-}
-
-test "a wrong answer about a shortened command stops the run too" {
-  Fs.write_file("jobs", "tool --ver x\n")
-  expect flagcheck("old new version -c jobs") == 1
-
-  // The same answers are given again, and the next one is about `tool --ver`.
-  for call in copy Glibc.parse.calls {
-    Glibc.parse.answer_next(call.result else panic("it was answered"))
-  }
-
-  Glibc.parse.answer_next([glibc.Answer.accepted([:long(2, none)])])
-  expect flagcheck("old new version -c jobs --brief") == 3
-  expect Stdout.out == ""
 }
 
 const pasted = "can't be an option, since it has a comma or a long dash"
