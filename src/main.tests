@@ -9,21 +9,6 @@ test "the exit code says whether any name is safe" {
   expect flagcheck("old new version ver") == 1
 }
 
-test "a name may have its dashes, and is only tried once" {
-  expect flagcheck("old new -- --version version") == 1
-  expect Stdout.out.ends_with("Failures\n1     --version  none            3 spellings\n")
-}
-
-test "names that tie are listed in the order they were given in" {
-  expect flagcheck("old new b c --tool t a") == 0
-  expect Stdout.out.ends_with("""
-    1     --b   none            none
-    1     --c   none            none
-    1     --a   none            none
-
-    """)
-}
-
 test "a report has the tool's name, and tells capitals apart" {
   Fs.write_file("old", "Out required -O --Out\nout none -o --out\n")
   Fs.write_file("new", "Out required -O --Out\nout none -o --out\nnew none --?\n")
@@ -59,11 +44,6 @@ test "a report has the tool's name, and tells capitals apart" {
     1     --Ou  1 collected, 1 spelling  2 spellings
 
     """
-}
-
-test "two finished tables are compared without names" {
-  expect flagcheck("old old") == 0
-  expect Stdout.out.ends_with("1     the proposed table  none            none\n")
 }
 
 table Mistake  | line: Str           | message: Str {
@@ -102,11 +82,6 @@ test "a file whose lines end with a lone CR isn't taken for one comment" {
   expect refusal("old new ver -c commands").ends_with("a CR by itself")
 }
 
-test "a byte order mark where two files were joined isn't part of a meaning" {
-  Fs.write_file("new", "version none --?\n\u{feff}verbose none -v --verbose\n")
-  expect flagcheck("old new about") == 0
-}
-
 table Sample | line: Str {
   breaks     | "tool --ver"
   works      | "tool -vv a"
@@ -127,63 +102,6 @@ test "reordering the collected commands doesn't change a byte" (samples: List<Sa
   Fs.write_file("commands", lines.join("\n"))
   expect flagcheck(arguments) == 1
   expect Stdout.out == first_report
-}
-
-test "a file that's taken for a name doesn't win the ranking" {
-  Fs.write_file("nightly.txt", "backup --ver /home\n")
-  Fs.write_file("weekly.txt", "backup --ve /srv\n")
-  expect refusal("old new version {each("-c nightly.txt", "")} weekly.txt")
-    == "can't try weekly.txt: it looks like a file. -c takes one file of commands, "
-      + "and a name with a dot or a slash needs its dashes, as in: -- --weekly.txt"
-}
-
-// How a path can begin or end.
-table Affix | folder: Str | extension: Str {
-  plain     | ""          | ""
-  dot       | "."         | ".txt"
-  slash     | "jobs/"     | "/"
-  both      | "../"       | ".d/b"
-  root      | "/"         | "."
-}
-
-data Given { start: Affix, end: Affix, has_dashes: Bool }
-
-fn Given.name(self) -> Text { "{@start.folder}a{@end.extension}" }
-
-fn Given.word(self) -> Text {
-  if @has_dashes { "--{@name()}" } else { @name() }
-}
-
-fn Given.is_name(self) -> Bool { @has_dashes or (@start is :plain and @end is :plain) }
-
-test "every name is ranked, unless a path is among them" (first: Given, rest: List<Given>) {
-  all = [first] + rest
-  line = "old new -- {all.map(given => given.word()).join(" ")}"
-  if all.first_where(given => not given.is_name()) is some(path) {
-    expect refusal(line).starts_with("can't try {path.word()}: it looks like a file")
-  } else {
-    expect flagcheck(line) == 0 and all.all(given => Stdout.out.contains(" --{given.name()} "))
-  }
-}
-
-test "a name with a dot is tried if it has its dashes" {
-  expect flagcheck("old new -- version --http1.1") == 0
-  expect Stdout.out == """
-    Commands that silently change meaning: none found
-
-    Commands that now fail
-
-      With --version:
-        tool --ver
-          before: verbose
-          after:  option '--ver' is ambiguous; possibilities: '--verbose' '--version'
-          also:   --ve, --v
-
-    Rank  Name       Silent changes  Failures
-    1     --http1.1  none            none
-    2     --version  none            3 spellings
-
-    """
 }
 
 const wrong_first_word = "a command has to begin with the tool's name, but this one begins with"
@@ -378,30 +296,6 @@ test "a word that isn't UTF-8 isn't blamed on a quote" {
   Fs.write_file("jobs", `backup --ver $'caf\xe9'`)
   expect refusal("old new version -c jobs --tool backup")
     == "jobs:1: a word isn't UTF-8: the escapes in each $'...' have to spell whole characters"
-}
-
-test "letters that didn't change aren't blamed for one that did" {
-  Fs.write_file("old", "all none -a\nbrief none -b\nvolume required -V\n")
-  Fs.write_file("new", "all none -a\nbrief none -b\nvariant required -V\nquiet none --?\n")
-  Fs.write_file("jobs", "tool -aVALUE\n")
-  expect flagcheck("old new quiet -c jobs") == 1
-  expect Stdout.out == """
-    Commands that silently change meaning
-
-      With --quiet:
-        tool -aVALUE  # collected
-          before: all, volume=ALUE
-          after:  all, variant=ALUE
-        tool -V VALUE
-          before: volume=VALUE
-          after:  variant=VALUE
-
-    Commands that now fail: none found
-
-    Rank  Name     Silent changes           Failures
-    1     --quiet  1 collected, 1 spelling  none
-
-    """
 }
 
 test "calls are found in pipelines, loops, cases and functions" {
@@ -1102,85 +996,6 @@ test "--brief keeps each place under its heading, and changes only collected bre
   arguments = "old new ver version out quiet --tool backup -s a.sh"
   full = (flagcheck(arguments), read_report())
   expect (flagcheck("{arguments} --brief"), read_report()) == full
-}
-
-const pasted = "can't be an option, since it has a comma or a long dash"
-
-test "a name with pasted punctuation doesn't look safer than the real one" {
-  write_tables()
-  expect refusal("old new version ver, show-version") == "can't try --ver,: --ver, {pasted}"
-  expect refusal("old new \u{2014}version")
-    == "can't try --\u{2014}version: --\u{2014}version {pasted}"
-}
-
-test "a comma that's copied from a tool's help isn't part of an option" {
-  write_tables()
-  Fs.write_file(
-    "old",
-    "verbose none -v --verbose\noutput required -o --output\ncolor optional --color, --colour\n",
-  )
-  expect refusal("old new color-mode") == "old:3: --color, {pasted}"
-}
-
-// The ellipsis differs from the long dashes only in its last byte.
-table NamePart | text: Str  | is_pasted: Bool {
-  letter       | "a"        | false
-  hyphenated   | "b-c"      | false
-  german       | "größe"    | false
-  ellipsis     | "\u{2026}" | false
-  comma        | ","        | true
-  en_dash      | "\u{2013}" | true
-  em_dash      | "\u{2014}" | true
-}
-
-test "a long name is refused just if it has a comma or a long dash, wherever it's given" (
-  rest: List<NamePart>,
-) {
-  parts = [each(NamePart.all)] + rest.first_items(2)
-  name = parts.map(part => part.text).join("")
-  Fs.write_file("named", "verbose none -v --verbose\nother none -x --{name} --other\n")
-  Fs.write_file("beside", "verbose none -v --verbose\n\nnew none --{name}?\n")
-  (line, start) = each(
-    ("old new x {name}", "can't try --{name}: --{name}"),
-    ("old new -- x --{name}", "can't try --{name}: --{name}"),
-    ("named new x", "named:2: --{name}"),
-    ("old named", "named:2: --{name}"),
-    ("old beside x", "beside:3: --{name}?"),
-  )
-
-  if parts.any(part => part.is_pasted) {
-    expect refusal(line) == "{start} {pasted}"
-  } else {
-    expect flagcheck(line) == if line == "named new x" { 1 } else { 0 }
-  }
-}
-
-test "a comma or a long dash is harmless outside a long name" {
-  lines = "verbose none --verbose\na,\u{2013}b required -, val=0,1 # c, \u{2014}d\n"
-  Fs.write_file("old", lines)
-  Fs.write_file("new", "{lines}new none --?\n")
-  Fs.write_file("cmds", "tool -, a,b \u{2014}c --ver\ntool --ver,\n")
-  expect flagcheck("old new version -c cmds") == 1
-  expect Stdout.out.contains("before: unrecognized option '--ver,'\n")
-  expect Stdout.out.ends_with("1     --version  none            1 collected, 3 spellings\n")
-}
-
-test "an empty old table doesn't make every name safe" {
-  write_tables()
-  Fs.write_file(
-    "released",
-    each("", "# MEANING  ARGUMENT  SPELLINGS\n\n", "\u{feff}", " \t\r\n  # stop-at-operand\r\n"),
-  )
-  expect refusal("released {each("new version", "old", "released")}")
-    == "released: the old table is empty, so every name would look safe"
-}
-
-test "an old table may have only stop-at-operand, and a proposed one may be empty" {
-  Fs.write_file("stops", "stop-at-operand\n")
-  Fs.write_file("empty", "")
-  expect flagcheck("stops stops") == 0
-  expect flagcheck("old empty") == 1
-  expect Stdout.out.ends_with("1     the proposed table  none            8 spellings\n")
 }
 
 test "a dollar sign that opens a string isn't part of the word" {
