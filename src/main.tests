@@ -1,5 +1,6 @@
 import file_details
 import random
+import ./end_to_end/pieces { Piece }
 
 with main
 
@@ -72,117 +73,6 @@ test "a file whose lines end with a lone CR isn't taken for one comment" {
   Fs.write_file("old", "verbose none -v --verbose\n")
   Fs.write_file("commands", "# Nightly\rtool --ver\r")
   expect refusal("old new ver -c commands").ends_with("a CR by itself")
-}
-
-test "a variable that's taken for an operand can't hide a break" {
-  write_tables(old_stops: true, new_stops: true)
-  Fs.write_file("jobs", "backup -v /srv\nbackup -v $OPTS \"$@\" --ver /home\n")
-  expect refusal("old new version -c jobs --tool backup")
-    == "can't check backup -v '$OPTS' '$@' --ver /home: a variable is taken for the "
-      + "operand that ends the options, but nothing can tell what it holds, so write it out"
-}
-
-test "the same command is refused for its variable, whichever line comes first" {
-  write_tables(old_stops: true, new_stops: true)
-  Fs.write_file("jobs", each("t $A --ver -- x\nt $B -v\n", "t $B -v\nt $A --ver -- x\n"))
-  expect refusal("old new version -c jobs").starts_with("can't check tool '$A' --ver -- x: ")
-}
-
-test "other commands with variables are checked" {
-  write_tables(old_stops: true, new_stops: true)
-  Fs.write_file(
-    "jobs",
-    """
-      /usr/bin/backup --out $DIR --ver
-      ./backup --out $DIR --ver
-      backup --ver "$T" rsync -a
-      backup -v -- $FILE -x
-      backup $OPTS -- x
-      backup $OPTS - x
-      """,
-  )
-  expect flagcheck("old new version -c jobs --tool backup") == 1
-  expect Stdout.out == """
-    Commands that silently change meaning: none found
-
-    Commands that now fail
-
-      With --version:
-        backup --out '$DIR' --ver  # collected
-          before: output='$DIR', verbose
-          after:  option '--ver' is ambiguous; possibilities: '--verbose' '--version'
-        backup --ver '$T' rsync -a  # collected
-          before: verbose, operand '$T', operand rsync, operand -a
-          after:  option '--ver' is ambiguous; possibilities: '--verbose' '--version'
-        backup --ver
-          before: verbose
-          after:  option '--ver' is ambiguous; possibilities: '--verbose' '--version'
-          also:   --ve, --v
-
-    Rank  Name       Silent changes  Failures
-    1     --version  none            2 collected, 3 spellings
-
-    """
-}
-
-// What a few words of a command are to the old table, if they come before its first operand.
-type Role = option | unknown_option | variable | operand | end_of_options
-
-table Piece       | text: Str    | role: Role {
-  flag            | "-v"         | :option
-  abbreviation    | "--ver"      | :option
-  variable_value  | "--out $DIR" | :option
-  dashes_as_value | "--out --"   | :option
-  unknown         | "-x"         | :unknown_option
-  unquoted        | "$OPTS"      | :variable
-  double_quoted   | `"$@"`       | :variable
-  single_quoted   | "'$A'"       | :variable
-  braced          | `${A}/b`     | :variable
-  later_dollar    | "a$B"        | :operand
-  dash            | "-"          | :operand
-  dashes          | "--"         | :end_of_options
-}
-
-// Whether README.md says that the line is refused, if the old table stops at an operand.
-fn has_variable_before_option(pieces: [Piece]) -> Bool {
-  var is_after_variable = false
-  for piece in pieces {
-    match piece.role {
-      :variable => is_after_variable = true
-      :option | :unknown_option if is_after_variable => return true
-      :option if piece is not :dashes_as_value => {}
-      else => return false
-    }
-  }
-
-  false
-}
-
-fn flagcheck_line(words: [Str]) -> u8 {
-  Fs.write_file("jobs", "backup -v\nbackup {words.join(" ")}\n")
-  flagcheck("old new version -c jobs")
-}
-
-test "a variable before an option is refused, and any other can't hide a break" (
-  start: Piece?,
-  middle: Piece,
-  end: List<Piece>,
-) {
-  old_stops = each(true, false)
-  write_tables(old_stops, each(true, false))
-  pieces = [start, middle, each(Piece.unquoted, none)].filter_map(piece => piece) + end
-  is_refused = old_stops and has_variable_before_option(pieces)
-  expect flagcheck_line(pieces.map(piece => piece.text)) == if is_refused { 2 } else { 1 }
-  expect Stdout.out.is_empty() == is_refused
-
-  // If the line breaks when its variables hold -v, it has to be counted or refused as it stands.
-  write_tables(old_stops: true, new_stops: true)
-  if pieces.has(:dashes_as_value) { return }  // NOTES.md has this exception.
-  _ = flagcheck_line(pieces.map(piece => if piece.role is :variable { "-v" } else { piece.text }))
-  if Stdout.out.contains("1 collected") {
-    expect flagcheck_line(pieces.map(piece => piece.text)) == 2
-      or Stdout.out.contains("1 collected")
-  }
 }
 
 test "calls are found in pipelines, loops, cases and functions" {
