@@ -1,6 +1,4 @@
-import ./glibc { Word }
-
-fn command_of(line: Str) -> Command { line.words().map(word => Word(word)) }
+import ./samples { command_of }
 
 // Returns the harm that a change of table does to one collected command.
 fn harm_to(line: Str, old_text: Str, new_text: Str) -> Harm? {

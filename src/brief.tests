@@ -1,10 +1,8 @@
-import ./breaks { Baseline, Harm }
-import ./glibc { Word }
+import ./breaks { Harm }
+import ./samples { command_of, verdicts_on }
 
 const old_text =
   "verbose none -v --verbose\noutput required -o --output\ncolor optional -c --color\n"
-
-fn command_of(line: Str) -> Command { line.words().map(word => Word(word)) }
 
 fn options_of(line: Str, table_text: Str = old_text) -> Text {
   command = command_of(line)
@@ -61,14 +59,11 @@ test "just the options and their values stay, as written and in order" (pieces: 
 
 // Gives each entry as its names, the words that are shown, and the commands that share it.
 fn outline(proposed: Str, names: [Str], lines: [Str], harm: Harm) -> List<Text> {
-  old_table = options.parse(old_text)
-  baseline = Baseline(old_table, lines.map(line => command_of(line)))
-  var verdicts = List<Verdict>(), brief = Brief()
-  for name in names {
-    named_table = options.parse(proposed).with_name(name)
-    verdict = Verdict(name, baseline.breaks(named_table))
-    brief.try_shortened(verdict, old_table, named_table)
-    verdicts.push(verdict)
+  verdicts = verdicts_on(old_text, proposed, names, lines.map(line => command_of(line)))
+  var brief = Brief()
+  for verdict in verdicts {
+    named_table = options.parse(proposed).with_name(verdict.label)
+    brief.try_shortened(verdict, options.parse(old_text), named_table)
   }
 
   findings.groups(verdicts, harm).flat_map(group => brief.entries(group).map(entry => {

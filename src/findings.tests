@@ -1,15 +1,13 @@
 import ./breaks { Baseline }
 import ./glibc { Command }
 import ./options
+import ./samples { verdicts_on }
 
 const old_text = "verbose none --verbose\noutput required --output\n"
 
 // Gives each group as its labels, and then the commands in each of its findings.
 fn outline(proposed: Str, names: [Str], collected: [Command], harm: Harm) -> List<Text> {
-  baseline = Baseline(options.parse(old_text), collected)
-  verdicts =
-    names.map(name => Verdict(name, baseline.breaks(options.parse(proposed).with_name(name))))
-  groups(verdicts, harm).map(group => {
+  groups(verdicts_on(old_text, proposed, names, collected), harm).map(group => {
     findings = group.findings.map(finding => commands_in(finding))
     "{group.labels.join(" ")}: {findings.join(" | ")}"
   })

@@ -1,6 +1,7 @@
+import ./samples { command_of }
+
 fn outcome(table_text: Str, line: Str) -> Outcome {
-  command: Command = line.words().map(word => Word(word))
-  outcomes(options.parse(table_text), [command])[0]
+  outcomes(options.parse(table_text), [command_of(line)])[0]
 }
 
 fn only(meaning: Str, take value: Text? = none) -> Outcome {

@@ -1,21 +1,17 @@
-import ./breaks { Baseline }
 import ./glibc { Command }
-import ./options
+import ./samples { verdicts_on }
 
 const old_text = "verbose none --verbose\noutput required --output\n"
-
-fn verdict_on(name: Str, collected: [Command]) -> Verdict {
-  new_table = options.parse("{old_text}new none --{name}")
-  Verdict(name, Baseline(options.parse(old_text), collected).breaks(new_table))
-}
+const adds_a_flag = old_text + "new none --?"
 
 fn ranked(names: [Str], collected: [Command]) -> List<Text> {
-  rank(names.map(name => verdict_on(name, collected))).map(verdict => verdict.label)
+  rank(verdicts_on(old_text, adds_a_flag, names, collected)).map(verdict => verdict.label)
 }
 
 test "a spelling counts once for each kind of harm, however many placements break" {
   // --out VALUE changes silently, and --out=VALUE, --ou and --o fail.
-  expect verdict_on("out", [["--out", "a"], ["--o", "a"], ["--o=b"], ["--outp=c"]]).damage
+  collected: List<Command> = [["--out", "a"], ["--o", "a"], ["--o=b"], ["--outp=c"]]
+  expect verdicts_on(old_text, adds_a_flag, ["out"], collected)[0].damage
     == Damage { silent_commands: 1, silent_spellings: 1, failed_commands: 2, failed_spellings: 3 }
 }
 
@@ -29,9 +25,8 @@ test "a collected command weighs more than generated ones" {
 }
 
 test "a collected command that changes silently weighs more than spellings that do" {
-  proposed = options.parse("{old_text}on none --?\noff none --?t")
-  baseline = Baseline(options.parse(old_text), [["--ver"]])
-  verdicts = ["ver", "ou"].map(name => Verdict(name, baseline.breaks(proposed.with_name(name))))
+  proposed = "{old_text}on none --?\noff none --?t"
+  verdicts = verdicts_on(old_text, proposed, ["ver", "ou"], [["--ver"]])
   expect verdicts.map(verdict => (verdict.damage.silent_commands, verdict.damage.silent_spellings))
     == [(1, 1), (0, 2)]
   expect rank(verdicts).map(verdict => verdict.label) == ["ou", "ver"]

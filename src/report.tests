@@ -1,19 +1,18 @@
 import ./breaks { Baseline }
 import ./options
+import ./samples { verdicts_on }
 
 fn report_on(old_text: Str, proposed: Str, names: [Str], collected: [Command]) -> Text {
-  baseline = Baseline(options.parse(old_text), collected)
-  verdicts = names.map(name => {
-    Verdict("--{name}", baseline.breaks(options.parse(proposed).with_name(name)))
-  })
-
-  write("tool", ranking.rank(verdicts), baseline.already_invalid(), none, none)
+  verdicts = verdicts_on(old_text, proposed, names, collected)
+  invalid = Baseline(options.parse(old_text), collected).already_invalid()
+  write("tool", ranking.rank(verdicts), invalid, none, none)
 }
 
 test "silent changes lead, and the ranking comes last" {
   old_text = "output required --output\n"
   collected: List<Command> = [["--ou", "my file"], ["--ou"]]
-  expect report_on(old_text, old_text + "new none --?", ["ou", "old", "a", "b"], collected) == """
+  names: List<Str> = ["--ou", "--old", "--a", "--b"]
+  expect report_on(old_text, old_text + "new none --?", names, collected) == """
     Commands that silently change meaning
 
       With --ou:
@@ -54,7 +53,7 @@ test "silent changes lead, and the ranking comes last" {
 }
 
 test "a break that no name avoids is shown once" {
-  expect report_on("all none -a --a", "new none --?", ["x", "y"], []) == """
+  expect report_on("all none -a --a", "new none --?", ["--x", "--y"], []) == """
     Commands that silently change meaning: none found
 
     Commands that now fail
@@ -74,7 +73,7 @@ test "a break that no name avoids is shown once" {
 
 test "names don't share a rank if only their collected failures differ" {
   old_text = "verbose none --verbose\noutput none --output\n"
-  expect report_on(old_text, old_text + "new none --?", ["vim", "old", "odd"], [["--v"]])
+  expect report_on(old_text, old_text + "new none --?", ["--vim", "--old", "--odd"], [["--v"]])
     .ends_with("""
       Rank  Name   Silent changes  Failures
       1     --old  none            1 spelling
@@ -86,10 +85,10 @@ test "names don't share a rank if only their collected failures differ" {
 
 test "a heading names just the candidates that cause what's under it" {
   old_text = "all none --all\n"
-  expect report_on(old_text, "new none --?", ["b"], []).contains("\n  With --b:\n")
+  expect report_on(old_text, "new none --?", ["--b"], []).contains("\n  With --b:\n")
 
   // With --all gone, its abbreviations fail alike under every name but --a.
-  expect report_on(old_text, "new none --?", ["b", "c", "d", "e", "a"], [])
+  expect report_on(old_text, "new none --?", ["--b", "--c", "--d", "--e", "--a"], [])
     .contains("\n  With --b or --c or --d or --e:\n")
 }
 

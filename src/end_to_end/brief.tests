@@ -213,6 +213,46 @@ test "a brief report keeps the operands that a break depends on" {
     """)
 }
 
+test "if a flag starts to take a value, only the commands that fail are shortened" {
+  Fs.write_file("old", "verbose none -v\n")
+  Fs.write_file("new", "verbose required -v\n")
+  Fs.write_file("run.sh", "backup -v /home\nbackup -v /srv\nbackup /etc -v\nbackup /opt -v\n")
+  expect flagcheck("old new --tool backup -s run.sh --brief") == 1
+  expect Stdout.out == """
+    Commands that silently change meaning
+
+      With the proposed table:
+        backup -v /home  # collected
+          before: verbose, operand /home
+          after:  verbose=/home
+          at:     run.sh:1
+        backup -v /srv  # collected
+          before: verbose, operand /srv
+          after:  verbose=/srv
+          at:     run.sh:2
+        backup -v VALUE
+          before: verbose, operand VALUE
+          after:  verbose=VALUE
+
+    Commands that now fail
+
+      With the proposed table:
+        backup -v  # 2 collected
+          before: verbose
+          after:  option requires an argument -- 'v'
+          at:     run.sh:3, run.sh:4
+        backup -v
+          before: verbose
+          after:  option requires an argument -- 'v'
+
+    Scripts read: 1. Calls checked: 4.
+
+    Rank  Name                Silent changes           Failures
+    1     the proposed table  2 collected, 1 spelling  2 collected, 1 spelling
+
+    """
+}
+
 test "a value that becomes an operand is left out of a brief after:" {
   write_tables()
   Fs.write_file("jobs", "backup --out a /home\n")

@@ -144,6 +144,18 @@ test "there's a report just if every line names the one tool, in any order" (
   }
 }
 
+test "a redirection is refused, and a quoted operator isn't" {
+  Fs.write_file("cmds", "backup --ver 'a|b'\nbackup --ver /home > log\n")
+  expect refusal("old new version --tool backup -c cmds")
+    == "cmds:2: there's an unquoted | & ; < > ( ) or `, so keep only the tool's own words"
+}
+
+test "a line that couldn't be read in a script is refused" {
+  Fs.write_file("cmds", "backup --ver \"$(a)\"\nbackup \"$(a #)\"\n")
+  expect refusal("old new version --tool backup -c cmds")
+    == "cmds:2: this isn't one call: it has more commands, leaves something open or nests too deep"
+}
+
 test "a word that isn't UTF-8 isn't blamed on a quote" {
   Fs.write_file("jobs", `backup --ver $'caf\xe9'`)
   expect refusal("old new version -c jobs --tool backup")

@@ -18,6 +18,11 @@ test "names that tie are listed in the order they were given in" {
     """)
 }
 
+test "a name that's in the table already stops the run, though an earlier one is fine" {
+  write_tables()
+  expect refusal("old new version output") == "can't try --output: --output is in the table already"
+}
+
 test "a file that's taken for a name doesn't win the ranking" {
   Fs.write_file("nightly.txt", "backup --ver /home\n")
   Fs.write_file("weekly.txt", "backup --ve /srv\n")

@@ -170,6 +170,42 @@ test "a dollar sign that opens a string isn't part of the word" {
     """
 }
 
+test "a quoted assignment isn't a call, and nor is a string for eval or trap" {
+  write_tables()
+  Fs.write_file(
+    "run.sh",
+    """
+      'label=mac/backup' --ver /a
+      ./label=mac/backup --ver /b
+      eval "backup --ver /c"
+      trap 'backup --ver /d' EXIT
+
+      """,
+  )
+  expect flagcheck("old new version --tool backup -s run.sh") == 1
+  expect Stdout.out == """
+    Commands that silently change meaning: none found
+
+    Commands that now fail
+
+      With --version:
+        backup --ver /b  # collected
+          before: verbose, operand /b
+          after:  option '--ver' is ambiguous; possibilities: '--verbose' '--version'
+          at:     run.sh:2
+        backup --ver
+          before: verbose
+          after:  option '--ver' is ambiguous; possibilities: '--verbose' '--version'
+          also:   --ve, --v
+
+    Scripts read: 1. Calls checked: 1.
+
+    Rank  Name       Silent changes  Failures
+    1     --version  none            1 collected, 3 spellings
+
+    """
+}
+
 test "a call in a script counts against each name that breaks it" {
   write_tables()
   Fs.write_file("a.sh", "set -e\ntime backup --ver 2 > log || echo failed\n")
