@@ -1,6 +1,6 @@
 // Decides which of a script's commands are calls of the tool.
-import ./collected { can_be_program, without_folder }
 import ./glibc { Command, Word }
+import ./programs { is_tool, without_folder }
 import ./shell { Token }
 
 // Why something in a script isn't checked.
@@ -32,10 +32,6 @@ fn sightings(words: [Token], tool: Str) -> List<(Size, Sighting)> {
   arguments[..last_option]
     .filter(word => is_tool(word.text, tool))
     .map(word => (word.line, Sighting.unchecked(:other_program)))
-}
-
-fn is_tool(word: Str, tool: Str) -> Bool {
-  without_folder(word) == without_folder(tool) and can_be_program(word)
 }
 
 // Returns the position of the first word that isn't an assignment or a wrapper without options.

@@ -1,6 +1,8 @@
 // Reads the real command lines that a maintainer has collected, one on each line.
 import unicode
 import ./glibc { Command, Word }
+import ./lists { distinct_in_order }
+import ./programs { can_be_program, without_folder }
 import ./shell
 
 pub table Problem | message: Str {
@@ -68,27 +70,16 @@ pub fn parse(text: Str, tool: Str? = none) -> List<Command> {
     given = parse_line(line) catch problem { fail BadLine { number, problem } }
     call = given else continue
     expected = name else call.program
-    if without_folder(call.program) != without_folder(expected) {
-      fail OtherProgram { number, found: call.program, expected }
+    match programs.naming(call.program, expected) {
+      :the_tool => commands.push(call.arguments)
+      :another_name => fail OtherProgram { number, found: call.program, expected }
+      :not_a_program => fail BadLine { number, problem: :no_program }
     }
 
-    if not can_be_program(call.program) { fail BadLine { number, problem: :no_program } }
     name = expected
-    commands.push(call.arguments)
   }
 
   distinct_in_order(commands)
-}
-
-pub fn can_be_program(word: Str) -> Bool {
-  not word.starts_with("-") and not shell.is_assignment(word)
-}
-
-pub fn without_folder(program: Str) -> Str {
-  claim not result.has('/')
-  claim result == program or program.bytes.ends_with(['/'] + result.bytes)
-
-  program.cut_last('/').1 else program
 }
 
 spec fn is_blank(line: Str) -> Bool { parse_line(line) returns given and given is none }
@@ -109,30 +100,6 @@ spec fn name_one_tool(lines: [Str], tool: Str?) -> Bool {
         every other in lines { only_runs(other, tool else call.program) }
       }
   }
-}
-
-pub fn distinct_in_order<T: Ordered + Copy>(take items: List<T>) -> List<T> {
-  claim result.strictly_sorted((a, b) => a < b)
-  claim every item: T { result.has(item) == (old items).has(item) }
-
-  // The items are totally ordered, so sorting puts any repeats side by side.
-  prove every a in items {
-    every b in items { not (a < b and b < a) }
-  }
-
-  prove every a in items {
-    every b in items { a < b or b < a or a == b }
-  }
-
-  prove every a in items {
-    every b in items {
-      every c in items { not (a < c) or a < b or b < c }
-    }
-  }
-
-  items.sort()
-  items.dedup()
-  items
 }
 
 spec fn gives(line: Str, command: Command) -> Bool {

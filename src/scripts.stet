@@ -3,7 +3,7 @@ import cli
 import io
 import system
 import ./calls
-import ./collected { without_folder }
+import ./programs { without_folder }
 import ./survey { Script }
 
 // Returns one script for each name. Fails if one of the paths itself can't be opened.

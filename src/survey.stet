@@ -1,8 +1,8 @@
 // Gathers what was found in the scripts: the calls to try, their places, and what can't be checked.
 import ./breaks
 import ./calls { Sighting }
-import ./collected { distinct_in_order }
 import ./glibc { Command }
+import ./lists { distinct_in_order }
 import ./meanings
 import ./options { Table }
 
