@@ -1,16 +1,11 @@
 // Shortens a report's collected commands for --brief, by leaving their operands out.
 import ./breaks { Break }
+import ./entries { Display, Entry }
 import ./findings { Group }
 import ./glibc { Command }
 import ./meanings { Meaning, Outcome, Use }
 import ./options { Table }
 import ./ranking { Verdict }
-
-// What an entry says about a command.
-pub data Display { command: Command, before: Meaning, after: Outcome }
-
-// `commands` has the collected commands that share the entry, as they were written.
-pub data Entry { shown: Display, commands: List<Command> }
 
 // A break may depend on an operand, so each shortened command is tried too. This has what glibc
 // said of those that break, with the candidates that it was said of.
@@ -126,7 +121,7 @@ fn Brief.show(self, found: Break, labels: [Text]) -> Display {
 
   short = shortened(found)
   if @confirmed.get(short) is some(its) and labels.all(label => its.has(label)) { return short }
-  Display { command: found.example.command(), before: found.before, after: found.after }
+  Display.of(found)
 }
 
 fn shortened(found: Break) -> Display {

@@ -4,8 +4,9 @@ import shlex
 import system
 import unicode
 import ./breaks { Harm }
-import ./brief { Brief, Entry }
-import ./findings { Finding, Group }
+import ./brief { Brief }
+import ./entries { Entry }
+import ./findings { Group }
 import ./glibc { Command }
 import ./meanings { Meaning, Outcome }
 import ./ranking { Verdict }
@@ -57,7 +58,7 @@ fn breaks_section(
   claim every group in findings.groups(ranked, harm) {
     every finding in group.findings {
       if brief is none or finding.shown.example is :generated(_) {
-        result.contains(finding_lines(tool, finding, scripts))
+        result.contains(entry_lines(tool, Entry.of(finding), scripts))
       }
     }
   }
@@ -77,65 +78,44 @@ fn breaks_section(
     is_shared_by_all = ranked.size > 1 and group.labels.size == ranked.size
     names: Text = if is_shared_by_all { "any of the names" } else { group.labels.join(" or ") }
     text.add("\n  With {names}:\n")
-    text.add(group_lines(tool, group, scripts, brief))
+    for entry in entries_of(group, brief) { text.add(entry_lines(tool, entry, scripts)) }
   }
 
   text
 }
 
-fn group_lines(tool: Str, group: Group, scripts: Survey?, brief: Brief?) -> Text {
+// In a brief report, the collected commands' findings give way to shorter entries.
+fn entries_of(group: Group, brief: Brief?) -> List<Entry> {
   claim every finding in group.findings {
-    if brief is none or finding.shown.example is :generated(_) {
-      result.contains(finding_lines(tool, finding, scripts))
-    }
+    if brief is none or finding.shown.example is :generated(_) { result.has(Entry.of(finding)) }
   }
 
   claim if brief is some(shortened) {
-    every entry in shortened.entries(group) { result.contains(entry_lines(tool, entry, scripts)) }
+    every entry in shortened.entries(group) { result.has(entry) }
   }
 
-  var text = ""
-  if brief is some(shortened) {
-    for entry in shortened.entries(group) { text.add(entry_lines(tool, entry, scripts)) }
-  }
-
-  for finding in group.findings {
-    if brief is none or finding.shown.example is :generated(_) {
-      text.add(finding_lines(tool, finding, scripts))
-    }
-  }
-
-  text
-}
-
-fn finding_lines(tool: Str, finding: Finding, scripts: Survey?) -> Text {
-  example = finding.shown.example
-  note = if example is :collected(_) { "  # collected" } else { "" }
-  var text = "    {command_line(tool, example.command())}{note}\n"
-  text.add(outcome_lines(finding.shown.before, finding.shown.after))
-  if not finding.similar.is_empty() {
-    similar = finding.similar.map(probe => quote_all(probe.command()))
-    text.add("      also:   {similar.join(", ")}\n")
-  }
-
-  if example is :collected(command) { text.add(places_line([command], scripts)) }
-  text
+  shortened = brief else return group.findings.map(finding => Entry.of(finding))
+  generated = group.findings.filter(finding => finding.shown.example is :generated(_))
+  shortened.entries(group) + generated.map(finding => Entry.of(finding))
 }
 
 fn entry_lines(tool: Str, entry: Entry, scripts: Survey?) -> Text {
-  note: Text = if entry.commands.size == 1 {
-    "collected"
-  } else {
-    "{entry.commands.size} collected"
+  note: Text = match entry.commands.size {
+    0 => ""
+    1 => "  # collected"
+    count => "  # {count} collected"
   }
 
-  "    {command_line(tool, entry.shown.command)}  # {note}\n"
-    + outcome_lines(entry.shown.before, entry.shown.after)
-    + places_line(entry.commands, scripts)
-}
+  var text = "    {command_line(tool, entry.shown.command)}{note}\n"
+  text.add("      before: {describe_meaning(entry.shown.before)}\n")
+  text.add("      after:  {describe(entry.shown.after)}\n")
+  if not entry.similar.is_empty() {
+    similar = entry.similar.map(probe => quote_all(probe.command()))
+    text.add("      also:   {similar.join(", ")}\n")
+  }
 
-fn outcome_lines(before: Meaning, after: Outcome) -> Text {
-  "      before: {describe_meaning(before)}\n      after:  {describe(after)}\n"
+  text.add(places_line(entry.commands, scripts))
+  text
 }
 
 fn invalid_section(tool: Str, invalid: [(Command, Text)], scripts: Survey?) -> Text {
