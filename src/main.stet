@@ -259,8 +259,8 @@ fn run(arguments: Arguments) -> Bool {
 
   to_try = candidates(read_table(arguments.proposed_table), arguments.names)
   listed = if arguments.commands is some(file) { read_commands(file, arguments.tool) } else { [] }
-  in_scripts = survey_scripts(arguments, old_table)
-  commands = if in_scripts is some(found) { found.commands_with(listed) } else { listed }
+  surveyed = survey_scripts(arguments, old_table)
+  commands = if surveyed is some(found) { found.commands_with(listed) } else { listed }
 
   tool = arguments.tool else "tool"
   baseline = Baseline(old_table, commands)
@@ -274,7 +274,7 @@ fn run(arguments: Arguments) -> Bool {
   verdicts = judge(baseline, to_try)
   shortened = if arguments.brief { try_shortened(old_table, to_try, verdicts) } else { none }
   io.write_stdout(
-    report.write(tool, ranking.rank(verdicts), baseline.already_invalid(), in_scripts, shortened)
+    report.write(tool, ranking.rank(verdicts), baseline.already_invalid(), surveyed, shortened)
   )
   verdicts.any(verdict => verdict.breaks.is_empty())
 }

@@ -12,18 +12,21 @@ import ./meanings { Meaning, Outcome }
 import ./ranking { Verdict }
 import ./survey { Place, Survey }
 
+// What stays the same all through a report.
+type Writer { tool: Str, survey: read Survey?, brief: read Brief? }
+
 // `ranked` has the least damage first. `invalid` has the commands that the old table rejects.
-// `brief` is none for the full report.
+// `survey` is none if no scripts were given, and `brief` is none for the full report.
 pub fn write(
   tool: Str,
   ranked: [Verdict],
   invalid: [(Command, Text)],
-  scripts: Survey?,
+  survey: Survey?,
   brief: Brief?,
 ) -> Text {
   // The whole section on silent changes leads, and the one on failures comes next.
-  claim any breaks_section(_, _, first_ranked, first_harm, _, _) returned first {
-    any breaks_section(_, _, second_ranked, second_harm, _, _) returned second {
+  claim any Writer.breaks_section(_, _, first_ranked, first_harm) returned first {
+    any Writer.breaks_section(_, _, second_ranked, second_harm) returned second {
       first_ranked == ranked
         and first_harm is :silent
         and second_ranked == ranked
@@ -32,12 +35,13 @@ pub fn write(
     }
   }
 
+  writer = Writer { tool, survey, brief }
   var sections: List<Text> = [
-    breaks_section("Commands that silently change meaning", tool, ranked, :silent, scripts, brief),
-    breaks_section("Commands that now fail", tool, ranked, :failure, scripts, brief),
+    writer.breaks_section("Commands that silently change meaning", ranked, :silent),
+    writer.breaks_section("Commands that now fail", ranked, :failure),
   ]
-  if not invalid.is_empty() { sections.push(invalid_section(tool, invalid, scripts)) }
-  if scripts is some(found) {
+  if not invalid.is_empty() { sections.push(writer.invalid_section(invalid)) }
+  if survey is some(found) {
     if not found.unchecked.is_empty() { sections.push(unchecked_section(found.unchecked)) }
     sections.push("Scripts read: {found.scripts_read}. Calls checked: {found.calls_checked}.\n")
   }
@@ -46,27 +50,20 @@ pub fn write(
   sections.join("\n")
 }
 
-fn breaks_section(
-  title: Str,
-  tool: Str,
-  ranked: [Verdict],
-  harm: Harm,
-  scripts: Survey?,
-  brief: Brief?,
-) -> Text {
+fn Writer.breaks_section(self, title: Str, ranked: [Verdict], harm: Harm) -> Text {
   // No finding is left out, however many there are.
   claim every group in findings.groups(ranked, harm) {
     every finding in group.findings {
-      if brief is none or finding.shown.example is :generated(_) {
-        result.contains(entry_lines(tool, Entry.of(finding), scripts))
+      if @brief is none or finding.shown.example is :generated(_) {
+        result.contains(@entry_lines(Entry.of(finding)))
       }
     }
   }
 
   // In a brief report, the collected commands have these entries instead.
-  claim if brief is some(shortened) {
+  claim if @brief is some(shortened) {
     every group in findings.groups(ranked, harm) {
-      every entry in shortened.entries(group) { result.contains(entry_lines(tool, entry, scripts)) }
+      every entry in shortened.entries(group) { result.contains(@entry_lines(entry)) }
     }
   }
 
@@ -78,35 +75,35 @@ fn breaks_section(
     is_shared_by_all = ranked.size > 1 and group.labels.size == ranked.size
     names: Text = if is_shared_by_all { "any of the names" } else { group.labels.join(" or ") }
     text.add("\n  With {names}:\n")
-    for entry in entries_of(group, brief) { text.add(entry_lines(tool, entry, scripts)) }
+    for entry in @entries(group) { text.add(@entry_lines(entry)) }
   }
 
   text
 }
 
 // In a brief report, the collected commands' findings give way to shorter entries.
-fn entries_of(group: Group, brief: Brief?) -> List<Entry> {
+fn Writer.entries(self, group: Group) -> List<Entry> {
   claim every finding in group.findings {
-    if brief is none or finding.shown.example is :generated(_) { result.has(Entry.of(finding)) }
+    if @brief is none or finding.shown.example is :generated(_) { result.has(Entry.of(finding)) }
   }
 
-  claim if brief is some(shortened) {
+  claim if @brief is some(shortened) {
     every entry in shortened.entries(group) { result.has(entry) }
   }
 
-  shortened = brief else return group.findings.map(finding => Entry.of(finding))
+  shortened = @brief else return group.findings.map(finding => Entry.of(finding))
   generated = group.findings.filter(finding => finding.shown.example is :generated(_))
   shortened.entries(group) + generated.map(finding => Entry.of(finding))
 }
 
-fn entry_lines(tool: Str, entry: Entry, scripts: Survey?) -> Text {
+fn Writer.entry_lines(self, entry: Entry) -> Text {
   note: Text = match entry.commands.size {
     0 => ""
     1 => "  # collected"
     count => "  # {count} collected"
   }
 
-  var text = "    {command_line(tool, entry.shown.command)}{note}\n"
+  var text = "    {command_line(@tool, entry.shown.command)}{note}\n"
   text.add("      before: {describe_meaning(entry.shown.before)}\n")
   text.add("      after:  {describe(entry.shown.after)}\n")
   if not entry.similar.is_empty() {
@@ -114,23 +111,23 @@ fn entry_lines(tool: Str, entry: Entry, scripts: Survey?) -> Text {
     text.add("      also:   {similar.join(", ")}\n")
   }
 
-  text.add(places_line(entry.commands, scripts))
+  text.add(@places_line(entry.commands))
   text
 }
 
-fn invalid_section(tool: Str, invalid: [(Command, Text)], scripts: Survey?) -> Text {
+fn Writer.invalid_section(self, invalid: [(Command, Text)]) -> Text {
   var text = "Collected commands that were already invalid, and don't count\n\n"
   for (command, reason) in invalid {
-    text.add("    {command_line(tool, command)}\n      before: {describe(:rejected(reason))}\n")
-    text.add(places_line([command], scripts))
+    text.add("    {command_line(@tool, command)}\n      before: {describe(:rejected(reason))}\n")
+    text.add(@places_line([command]))
   }
 
   text
 }
 
 // It's empty unless one of the commands is in a script.
-fn places_line(commands: [Command], scripts: Survey?) -> Text {
-  places = scripts?.places_of(commands) else []
+fn Writer.places_line(self, commands: [Command]) -> Text {
+  places = @survey?.places_of(commands) else []
   if places.is_empty() { return "" }
   "      at:     {places.map(place => describe_place(place)).join(", ")}\n"
 }
