@@ -30,7 +30,7 @@ pub fn Break.harm(self) -> Harm {
 }
 
 // The examples to try, and what each does under the old table.
-pub type Baseline { examples: List<Example>, before: List<Outcome> }
+pub type Baseline { pub readonly examples: List<Example>, pub readonly before: List<Outcome> }
   claim @before.size == @examples.size
 
 pub fn Baseline.new(old_table: Table, collected: [Command]) -> Baseline {
@@ -99,31 +99,6 @@ pub fn Baseline.already_invalid(self) -> List<(Command, Text)> {
   }
 
   invalid
-}
-
-// Returns a collected command whose options may go on past a variable, though the old table took
-// that for the operand that ends them. It's only for an old table that stops at an operand.
-pub fn Baseline.cut_short_by_variable(self) -> Command? {
-  for at, example in @examples {
-    :collected(command) = example else continue
-    if is_cut_short_by_variable(command, @before[at]) { return command }
-  }
-
-  none
-}
-
-pub fn is_cut_short_by_variable(command: Command, before: Outcome) -> Bool {
-  :works(meaning) = before else return false
-
-  // The operands are the command's last words, so any other -- comes before them.
-  operands = meaning.operands
-  command.count(word => word == "--") <= operands.count(word => word == "--")
-    and has_option_after_variables(operands)
-}
-
-fn has_option_after_variables(operands: [Text]) -> Bool {
-  next = operands.find_where(word => not word.starts_with("$")) else return false
-  next > 0 and operands[next].starts_with("-") and operands[next] is not "-" | "--"
 }
 
 spec fn were_parsed(known: Table, examples: [Example], all: [Outcome]) -> Bool {

@@ -13,6 +13,7 @@ import ./ranking { Verdict }
 import ./report
 import ./scripts
 import ./survey { Survey }
+import ./variables
 
 // Shows which commands would fail or change meaning if a tool gained an option, and which name for
 // it does the least harm. Each NAME, such as version, takes the place of --? in the PROPOSED table.
@@ -45,6 +46,20 @@ fn read_table(file: cli.File) -> Table {
   options.parse(io.read_text(file.path())) catch options.BadLine(bad) {
     fail BadInput { message: "{file.text()}:{bad.number}: {bad.problem.message()}" }
   }
+}
+
+fn read_old_table(file: cli.File) -> Table {
+  old_table = read_table(file)
+  if old_table.is_empty() {
+    name = file.text()
+    fail BadInput { message: "{name}: the old table is empty, so every name would look safe" }
+  }
+
+  if old_table.has_placeholder() {
+    fail BadInput { message: "only the proposed table can have --?, and the old one comes first" }
+  }
+
+  old_table
 }
 
 fn read_commands(file: cli.File, tool: Str?) -> List<Command> {
@@ -131,6 +146,19 @@ fn candidates(proposed: Table, names: [Text]) -> List<Candidate> {
 
     Candidate { label: "--{name}", named_table }
   })
+}
+
+// Only a line from -c can be refused here, since the survey sets such calls in scripts aside.
+fn refuse_hidden_options(tool: Str, old_table: Table, baseline: Baseline) {
+  for at, example in baseline.examples {
+    :collected(command) = example else continue
+    if variables.may_hide_options(old_table, command, baseline.before[at]) {
+      fail BadInput {
+        message: "can't check {report.command_line(tool, command)}: a variable is taken for the "
+          + "operand that ends the options, but nothing can tell what it holds, so write it out",
+      }
+    }
+  }
 }
 
 spec fn is_verdict_on(candidate: Candidate, verdict: Verdict) -> Bool {
@@ -247,16 +275,7 @@ fn run(arguments: Arguments) -> Bool {
     }
   }
 
-  old_table = read_table(arguments.old_table)
-  if old_table.is_empty() {
-    file = arguments.old_table.text()
-    fail BadInput { message: "{file}: the old table is empty, so every name would look safe" }
-  }
-
-  if old_table.has_placeholder() {
-    fail BadInput { message: "only the proposed table can have --?, and the old one comes first" }
-  }
-
+  old_table = read_old_table(arguments.old_table)
   to_try = candidates(read_table(arguments.proposed_table), arguments.names)
   listed = if arguments.commands is some(file) { read_commands(file, arguments.tool) } else { [] }
   surveyed = survey_scripts(arguments, old_table)
@@ -264,12 +283,7 @@ fn run(arguments: Arguments) -> Bool {
 
   tool = arguments.tool else "tool"
   baseline = Baseline(old_table, commands)
-  if old_table.stops_at_operand and baseline.cut_short_by_variable() is some(command) {
-    fail BadInput {
-      message: "can't check {report.command_line(tool, command)}: a variable is taken for the "
-        + "operand that ends the options, but nothing can tell what it holds, so write it out",
-    }
-  }
+  refuse_hidden_options(tool, old_table, baseline)
 
   verdicts = judge(baseline, to_try)
   shortened = if arguments.brief { try_shortened(old_table, to_try, verdicts) } else { none }

@@ -1,10 +1,10 @@
 // Gathers what was found in the scripts: the calls to try, their places, and what can't be checked.
-import ./breaks
 import ./calls { Sighting }
 import ./glibc { Command }
 import ./lists { distinct_in_order }
 import ./meanings
 import ./options { Table }
+import ./variables
 
 // A file's name needn't be UTF-8. There are no sightings if it can't be read.
 pub data Script { file: List<u8>, sightings: List<(Size, Sighting)>? }
@@ -31,11 +31,17 @@ pub fn Survey.new(old_table: Table, scripts: [Script]) -> Survey {
   }
 
   all = scripts.flat_map(script => script.placed())
-  gather(
-    all,
-    hidden_by_variables(old_table, all),
-    scripts.count(script => script.sightings is not none),
-  )
+  hidden = variables.that_may_hide_options(old_table, calls_in(all))
+  gather(all, hidden, scripts.count(script => script.sightings is not none))
+}
+
+fn calls_in(all: [(Place, Sighting)]) -> List<read Command> {
+  var commands = List<read Command>()
+  for (_, sighting) in all {
+    if sighting is :call(command) { commands.push(command) }
+  }
+
+  commands
 }
 
 spec fn are_placed(scripts: [Script], all: [(Place, Sighting)]) -> Bool {
@@ -112,18 +118,4 @@ fn Script.placed(self) -> List<(Place, Sighting)> {
 
   all = @sightings else [(whole_file, Sighting.unchecked(:unreadable_script))]
   all.map(((line, sighting)) => (Place { file: @file, line }, sighting))
-}
-
-// Returns the calls that would be refused for a variable, if they were in a file of commands.
-fn hidden_by_variables(old_table: Table, all: [(Place, Sighting)]) -> Set<Command> {
-  var hidden = Set<Command>()
-  if not old_table.stops_at_operand { return hidden }
-
-  commands =
-    all.filter_map(((_, sighting)) => if sighting is :call(command) { copy command } else { none })
-  for at, before in meanings.outcomes(old_table, commands) {
-    if breaks.is_cut_short_by_variable(commands[at], before) { hidden.add(commands[at]) }
-  }
-
-  hidden
 }
