@@ -76,6 +76,22 @@ type Reader {
   not_arithmetic: Set<Int> = Set(),  // Trying a (( twice would double the time at each depth.
 }
 
+// How far a reader has got, and how many commands and here-documents it has met on the way.
+data Mark { at: Size, line: Size, found_count: Size, pending_count: Size }
+
+fn Reader.mark(self) -> Mark {
+  Mark { at: @at, line: @line, found_count: @found.size, pending_count: @pending.size }
+}
+
+// Undoes a wrong guess, which mustn't have begun the text of a here-document that was pending.
+// `not_arithmetic` is kept, since it's true however the text is read.
+fn Reader.rewind(edit self, mark: Mark) {
+  @at = mark.at
+  @line = mark.line
+  @found.truncate(mark.found_count)
+  @pending.truncate(mark.pending_count)
+}
+
 fn Reader.peek(self) -> u8? { @text.get(@at) }
 
 fn Reader.next(edit self) -> u8 {
@@ -183,7 +199,7 @@ fn Reader.read_commands(edit self, is_substitution: Bool) {
 
 // Passes over `time` or `coproc NAME`, if a compound command follows.
 fn Reader.eat_prefix_of_compound(edit self) -> Bool {
-  (start, line) = (@at, @line)
+  start = @mark()
   if @eat_keyword("time") {
     @skip_blanks()
     while @eat_keyword("-p") or @eat_keyword("--") { @skip_blanks() }
@@ -196,8 +212,7 @@ fn Reader.eat_prefix_of_compound(edit self) -> Bool {
   }
 
   if @sees_compound() { return true }
-  @at = start
-  @line = line
+  @rewind(start)
   false
 }
 
@@ -262,16 +277,13 @@ fn Reader.read_condition(edit self) {
 fn Reader.eat_arithmetic(edit self, opener: Str) -> Bool {
   if not @sees(opener) or @not_arithmetic.has(@at) { return false }
 
-  (start, line, count, pending) = (@at, @line, @found.size, @pending)
+  start = @mark()
   _ = @eat(opener)
   is_arithmetic = @reaches_end_of_arithmetic() catch LeftOpen(_) { false }
   if is_arithmetic { return true }
 
-  @not_arithmetic.add(start)
-  @at = start
-  @line = line
-  @found.truncate(count)
-  @pending = pending
+  @not_arithmetic.add(start.at)
+  @rewind(start)
   false
 }
 
@@ -494,9 +506,7 @@ fn Reader.eat_expansion(edit self, context: Context) -> Bool {
   if @eat_arithmetic("$((") { return true }
 
   if @eat("$(") or (context is :unquoted and (@eat("<(") or @eat(">("))) {
-    outer = replace(edit @pending, [])  // A line break in here doesn't begin their text.
-    @read_commands(is_substitution: true)
-    @pending = outer + @pending
+    @read_substitution()
   } else if @eat("$\{") {
     @read_parameter(context)
   } else if @eat("$[") {
@@ -508,6 +518,17 @@ fn Reader.eat_expansion(edit self, context: Context) -> Bool {
   }
 
   true
+}
+
+// Sets the pending here-documents aside, since a line break in here doesn't begin their text.
+fn Reader.read_substitution(edit self) {
+  outer = replace(edit @pending, [])
+  @read_commands(is_substitution: true) catch LeftOpen(open) {
+    @pending = outer  // This may have been part of a wrong guess, after which reading goes on.
+    fail open
+  }
+
+  @pending = outer + @pending
 }
 
 fn Reader.read_parameter(edit self, context: Context) {

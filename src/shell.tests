@@ -126,6 +126,11 @@ expect found("{each("[[ a", "$((a", "a=(", "a[", "a @(", "$[")}\nT a") fails Lef
 expect found("((a # it's\nT b # it's\n) )") == ["2: T b"]
 expect found("((:; a=(b # it's\n$(case a in # it's\na) T b;; esac)) ) )") == ["3: T b"]
 
+test "a wrong guess at arithmetic neither loses a here-document nor repeats one" {
+  expect found("a <<A $((b <<'B'\n$('\nB\n) )\nT no\nA\nT a") == ["7: T a"]
+  expect found("((a $(b <<A); T a) )\nT no\nA\nT b") == ["1: T a", "4: T b"]
+}
+
 test "parentheses that only look like arithmetic don't take forever" {
   expect found("{"$((: ".repeat(100)}$(T a){") )".repeat(100)}") == ["1: T a"]
 }
