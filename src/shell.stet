@@ -27,7 +27,7 @@ pub fn commands(script: Str, wanted: Str) -> List<List<Token>> {
 // Returns the words of a line, or none if it can't be read, or has more than a simple command.
 pub fn split(line: Str) -> List<Token>? {
   text = "{line}\n"
-  var reader = Reader { text: text.bytes, line: 1, wanted: "" }
+  var reader = Reader { text: text.bytes, line: 1 }
   words = reader.read_command_words() catch _ { return none }
   if reader.sees("\n") { words } else { none }
 }
@@ -70,7 +70,7 @@ type Reader {
   text: [u8],
   at: Size = 0,
   line: Size,
-  wanted: Str,
+  wanted: Str? = none,  // A command goes in `found` if one of its words ends with this.
   found: List<List<Token>> = [],
   pending: List<HereDocument> = [],  // Their text begins on the next line.
   not_arithmetic: Set<Int> = Set(),  // Trying a (( twice would double the time at each depth.
@@ -308,7 +308,9 @@ fn Reader.reaches_end_of_arithmetic(edit self) -> Bool {
 fn Reader.read_simple_command(edit self) {
   words = @read_command_words()
   if words.size == 1 and @sees("(") { return }  // A function is being defined.
-  if words.any(word => word.text.ends_with(@wanted)) { @found.push(words) }
+  if @wanted is some(ending) and words.any(word => word.text.ends_with(ending)) {
+    @found.push(words)
+  }
 }
 
 // Passes over any redirections among them.
@@ -419,7 +421,7 @@ fn Reader.read_word(edit self, position: Position) -> Token {
     } else if @eat("'") {
       bytes.append(@read_single_quoted(has_escapes: false))
     } else if @eat("\"") or @eat("$\"") {
-      bytes.append(@read_double_quoted('"'))
+      bytes.append(@read_expanded_string('"'))
     } else if @eat("\\") {
       bytes.push(if @peek() is none { '\\' } else { @next() })
     } else if @eat_expansion(:unquoted) or @eat_brackets(start, position) {
@@ -477,7 +479,9 @@ fn Reader.read_single_quoted(edit self, has_escapes: Bool) -> List<u8> {
   }
 }
 
-fn Reader.read_double_quoted(edit self, closer: u8) -> List<u8> {
+// Reads the rest of a string whose expansions are run. That's one in double quotes, or one in the
+// single quotes of "${a:-'...'}".
+fn Reader.read_expanded_string(edit self, closer: u8) -> List<u8> {
   var bytes = List<u8>()
   loop {
     @advance_to(@past_continuations(@at))
@@ -554,7 +558,7 @@ fn Reader.read_enclosed(
     if @eat_expansion(context) { continue }
 
     match @next() {
-      '\'' if expands_single_quotes => _ = @read_double_quoted('\'')
+      '\'' if expands_single_quotes => _ = @read_expanded_string('\'')
       '(' if closer == ')' => depth += 1
       '[' if closer == ']' => depth += 1
       byte => if byte == closer { depth -= 1 } else { @skip_quoted_by(byte) }
@@ -567,7 +571,7 @@ fn Reader.skip_quoted_by(edit self, byte: u8) {
   match byte {
     '$' => if @eat("'") { _ = @read_single_quoted(has_escapes: true) }
     '\'' => _ = @read_single_quoted(has_escapes: false)
-    '"' => _ = @read_double_quoted('"')
+    '"' => _ = @read_expanded_string('"')
     '\\' => _ = @next()
     else => {}
   }
