@@ -2,6 +2,8 @@
 // grammar only as far as it takes to tell a command from other text, and doesn't check it.
 import shlex
 
+part shell/words, shell/expansions
+
 // A word without its quotes, and with its expansions as they were written.
 pub data Token {
   text: Text = "",
@@ -34,28 +36,6 @@ pub fn split(line: Str) -> List<Token>? {
 
 const word_enders = ascii_set(" \t\n|&;()<>")
 const name_bytes = ascii_set_where(c => c is 'a'..='z' | 'A'..='Z' | '0'..='9' | '_')
-
-// These are most of the bytes in a word, and can't begin a quote or an expansion, or end the word.
-const plain_bytes = ascii_set_where(c => name_bytes.has(c) or c is '-' | '.' | '/')
-
-// Returns the size of the variable's name that `word` begins with, or 0.
-fn name_size(word: [u8]) -> Size {
-  claim result <= word.size
-
-  if word is ['0'..='9', ..] { 0 } else { word.skip(0, name_bytes) }
-}
-
-fn is_name(word: [u8]) -> Bool { not word.is_empty() and name_size(word) == word.size }
-
-pub fn is_assignment(word: [u8]) -> Bool {
-  size = name_size(word)
-  rest = word[size..]
-  size > 0 and match rest {
-    ['=', ..] | ['+', '=', ..] => true
-    ['[', ..] => rest.contains("]=") or rest.contains("]+=")
-    else => false
-  }
-}
 
 // Whether the word is part of a redirection that follows at once, as in 2>log or {fd}>log.
 fn Token.is_descriptor(self) -> Bool {
@@ -274,37 +254,6 @@ fn Reader.read_condition(edit self) {
   }
 }
 
-fn Reader.eat_arithmetic(edit self, opener: Str) -> Bool {
-  if not @sees(opener) or @not_arithmetic.has(@at) { return false }
-
-  start = @mark()
-  _ = @eat(opener)
-  is_arithmetic = @reaches_end_of_arithmetic() catch LeftOpen(_) { false }
-  if is_arithmetic { return true }
-
-  @not_arithmetic.add(start.at)
-  @rewind(start)
-  false
-}
-
-// A (( begins commands instead if they have a comment, or the two aren't closed together, as in
-// ((a); b).
-fn Reader.reaches_end_of_arithmetic(edit self) -> Bool {
-  var depth = 1
-  while depth > 0 {
-    if @eat_expansion(:as_if_quoted) { continue }
-
-    match @next() {
-      ' ' | '\t' | '\n' if @peek() == '#' => return false
-      '(' => depth += 1
-      ')' => depth -= 1
-      byte => @skip_quoted_by(byte)
-    }
-  }
-
-  @eat(")")
-}
-
 fn Reader.read_simple_command(edit self) {
   words = @read_command_words()
   if words.size == 1 and @sees("(") { return }  // A function is being defined.
@@ -397,199 +346,4 @@ fn Reader.read_line(edit self, joins_lines: Bool) -> List<u8> {
     bytes.push(byte)
     if byte == '\\' and @peek() == '\\' { bytes.push(@next()) }
   }
-}
-
-fn Reader.sees_word(self) -> Bool {
-  @peek() is some(byte) and (not word_enders.has(byte) or @sees("<(") or @sees(">("))
-}
-
-// Where a word stands. One is leading if only assignments come before it in its command.
-type Position = leading | argument | regex | other
-
-fn Reader.read_word(edit self, position: Position) -> Token {
-  start = @at
-  var word = Token { line: @line }, bytes = List<u8>()
-  loop {
-    @advance_to(@past_continuations(@at))
-    part_start = @at
-    if @peek() is some('\'' | '"' | '\\') or @sees("$'") or @sees("$\"") { word.is_quoted = true }
-    if @eat("$'") {
-      escaped = text_of(@read_single_quoted(has_escapes: true))
-      unescaped = shlex.split("$'{escaped}'")?.first()
-      if unescaped is none { word.is_readable = false }
-      bytes.extend(unescaped else escaped)
-    } else if @eat("'") {
-      bytes.append(@read_single_quoted(has_escapes: false))
-    } else if @eat("\"") or @eat("$\"") {
-      bytes.append(@read_expanded_string('"'))
-    } else if @eat("\\") {
-      bytes.push(if @peek() is none { '\\' } else { @next() })
-    } else if @eat_expansion(:unquoted) or @eat_brackets(start, position) {
-      bytes.extend(@since(part_start))
-    } else if @sees_word() or (position is :regex and @sees("|")) {
-      _ = @next()
-      @skip_all(plain_bytes)
-      bytes.extend(@since(part_start))
-    } else {
-      break
-    }
-  }
-
-  word.text = text_of(bytes)
-  word.is_assignment = word.text.has('=') and is_assignment(@since(start).replace("\\\n", ""))
-  word
-}
-
-// Passes over brackets that are part of the word at `start`, as in a[i + 1]=b, a=(b c) or @(a|b).
-fn Reader.eat_brackets(edit self, start: Size, position: Position) -> Bool {
-  if @peek() is not some('(' | '[') { return false }
-
-  previous = @since(start).last()
-  if position is :leading and is_name(@since(start)) and @eat("[") {
-    @read_enclosed(']', :as_if_quoted)
-  } else if (position is :regex or previous is some('?' | '*' | '+' | '@' | '!')) and @eat("(") {
-    @read_enclosed(')', :as_if_quoted)
-  } else if position is :leading | :argument and previous == '=' and @eat("(") {
-    @read_array()
-  } else {
-    return false
-  }
-
-  true
-}
-
-fn Reader.read_array(edit self) {
-  loop {
-    @skip_lines()
-    if @sees_word() { _ = @read_word(:other) } else if @next() == ')' { return }
-  }
-}
-
-fn text_of(take bytes: List<u8>) -> Text {
-  bytes.into_text() else panic("a script is UTF-8, and is only cut beside ASCII")
-}
-
-fn Reader.read_single_quoted(edit self, has_escapes: Bool) -> List<u8> {
-  var bytes = List<u8>()
-  loop {
-    byte = @next()
-    if byte == '\'' { return bytes }
-    bytes.push(byte)
-    if has_escapes and byte == '\\' { bytes.push(@next()) }
-  }
-}
-
-// Reads the rest of a string whose expansions are run. That's one in double quotes, or one in the
-// single quotes of "${a:-'...'}".
-fn Reader.read_expanded_string(edit self, closer: u8) -> List<u8> {
-  var bytes = List<u8>()
-  loop {
-    @advance_to(@past_continuations(@at))
-    start = @at
-    if @eat_expansion(:double_quotes) {
-      bytes.extend(@since(start))
-      continue
-    }
-
-    byte = @next()
-    if byte == closer { return bytes }
-    is_escape = byte == '\\' and @peek() is some('$' | '`' | '"' | '\\')
-    bytes.push(if is_escape { @next() } else { byte })
-  }
-}
-
-// What an expansion is in. Arithmetic, a here-document and the inside of a quoted ${...} are
-// expanded as if they had double quotes.
-type Context = unquoted | double_quotes | as_if_quoted
-
-// Passes over an expansion, if one comes next, and finds the commands in it.
-fn Reader.eat_expansion(edit self, context: Context) -> Bool {
-  max_depth 4001  // Running out of stack would stop the whole run. The last call finds nothing.
-
-  if @peek() is not some('$' | '`' | '<' | '>') { return false }
-  if @eat_arithmetic("$((") { return true }
-
-  if @eat("$(") or (context is :unquoted and (@eat("<(") or @eat(">("))) {
-    @read_substitution()
-  } else if @eat("$\{") {
-    @read_parameter(context)
-  } else if @eat("$[") {
-    @read_enclosed(']', :as_if_quoted)
-  } else if @eat("`") {
-    @read_backquoted(context)
-  } else {
-    return @eat("$$")  // Its second half doesn't begin anything.
-  }
-
-  true
-}
-
-// Sets the pending here-documents aside, since a line break in here doesn't begin their text.
-fn Reader.read_substitution(edit self) {
-  outer = replace(edit @pending, [])
-  @read_commands(is_substitution: true) catch LeftOpen(open) {
-    @pending = outer  // This may have been part of a wrong guess, after which reading goes on.
-    fail open
-  }
-
-  @pending = outer + @pending
-}
-
-fn Reader.read_parameter(edit self, context: Context) {
-  if context is :unquoted { return @read_enclosed('}', :unquoted) }
-
-  // In "${a:-'$(b)'}", b is run, but in "${a#'$(b)'}" it isn't.
-  _ = @eat("!") or @eat("@") or @eat("*")
-  @skip_all(name_bytes)
-  if @eat("[") { @read_enclosed(']', :as_if_quoted) }
-  has_default = ["-", "=", "+", ":-", ":=", ":+"].any(operator => @sees(operator))
-  @read_enclosed('}', :as_if_quoted, expands_single_quotes: has_default)
-}
-
-// Reads past the bracket that matches one which was just read.
-fn Reader.read_enclosed(
-  edit self,
-  closer: u8,
-  context: Context,
-  expands_single_quotes: Bool = false,
-) {
-  var depth = 1
-  while depth > 0 {
-    if @eat_expansion(context) { continue }
-
-    match @next() {
-      '\'' if expands_single_quotes => _ = @read_expanded_string('\'')
-      '(' if closer == ')' => depth += 1
-      '[' if closer == ']' => depth += 1
-      byte => if byte == closer { depth -= 1 } else { @skip_quoted_by(byte) }
-    }
-  }
-}
-
-// Skips whatever is quoted by `byte`, which was just read.
-fn Reader.skip_quoted_by(edit self, byte: u8) {
-  match byte {
-    '$' => if @eat("'") { _ = @read_single_quoted(has_escapes: true) }
-    '\'' => _ = @read_single_quoted(has_escapes: false)
-    '"' => _ = @read_expanded_string('"')
-    '\\' => _ = @next()
-    else => {}
-  }
-}
-
-// Backquotes lose one level of backslashes, and what's left is a script.
-fn Reader.read_backquoted(edit self, context: Context) {
-  line = @line
-  var script = List<u8>()
-  loop {
-    byte = @next()
-    if byte == '`' { break }
-    is_escape = byte == '\\'
-      and (@peek() is some('$' | '`' | '\\') or (@peek() == '"' and context is :double_quotes))
-    script.push(if is_escape { @next() } else { byte })
-  }
-
-  var inner = Reader { text: script, line, wanted: @wanted }
-  inner.read_commands(is_substitution: false)
-  @found.append(take inner.found)
 }
