@@ -29,6 +29,10 @@ pub fn Break.harm(self) -> Harm {
   if @after is :works(_) { :silent } else { :failure }
 }
 
+pub fn Break.into_parts(take self) -> (Example, Meaning, Outcome) {
+  (take @example, take @before, take @after)
+}
+
 // The examples to try, and what each does under the old table.
 pub type Baseline { pub readonly examples: List<Example>, pub readonly before: List<Outcome> }
   claim @before.size == @examples.size

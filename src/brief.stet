@@ -121,7 +121,7 @@ fn Brief.show(self, found: Break, labels: [Text]) -> Display {
 
   short = shortened(found)
   if @confirmed.get(short) is some(its) and labels.all(label => its.has(label)) { return short }
-  Display.of(found)
+  Display { command: found.example.command(), before: found.before, after: found.after }
 }
 
 fn shortened(found: Break) -> Display {

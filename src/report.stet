@@ -71,7 +71,7 @@ fn Writer.breaks_section(self, title: Str, ranked: [Verdict], harm: Harm) -> Tex
   if groups.is_empty() { return "{title}: none found\n" }
 
   var text = "{title}\n"
-  for group in groups {
+  for group in take groups {
     is_shared_by_all = ranked.size > 1 and group.labels.size == ranked.size
     names: Text = if is_shared_by_all { "any of the names" } else { group.labels.join(" or ") }
     text.add("\n  With {names}:\n")
@@ -82,18 +82,21 @@ fn Writer.breaks_section(self, title: Str, ranked: [Verdict], harm: Harm) -> Tex
 }
 
 // In a brief report, the collected commands' findings give way to shorter entries.
-fn Writer.entries(self, group: Group) -> List<Entry> {
-  claim every finding in group.findings {
+fn Writer.entries(self, take group: Group) -> List<Entry> {
+  claim every finding in (old group).findings {
     if @brief is none or finding.shown.example is :generated(_) { result.has(Entry.of(finding)) }
   }
 
   claim if @brief is some(shortened) {
-    every entry in shortened.entries(group) { result.has(entry) }
+    every entry in shortened.entries(old group) { result.has(entry) }
   }
 
-  shortened = @brief else return group.findings.map(finding => Entry.of(finding))
-  generated = group.findings.filter(finding => finding.shown.example is :generated(_))
-  shortened.entries(group) + generated.map(finding => Entry.of(finding))
+  var all = @brief?.entries(group) else []
+  for finding in take group.findings {
+    if @brief is none or finding.shown.example is :generated(_) { all.push(Entry.of(finding)) }
+  }
+
+  all
 }
 
 fn Writer.entry_lines(self, entry: Entry) -> Text {
