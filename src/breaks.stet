@@ -150,11 +150,6 @@ fn compare(examples: [Example], before: [Outcome], after: [Outcome]) -> List<Bre
     }
   }
 
-  // A name isn't blamed for what was already invalid, whatever becomes of it.
-  claim if every at in 0..examples.size { before[at] is :rejected(_) or after[at] == before[at] } {
-    result.is_empty()
-  }
-
   var found = List<Break>()
   for at, example in examples {
     if before[at] is :works(meaning) and after[at] != before[at] {

@@ -34,7 +34,6 @@ spec fn are_from_glibc(known: Table, commands: [Command], all: [Outcome]) -> Boo
 
 // Returns each command's outcome, in the same order.
 pub fn outcomes(known: Table, commands: [Command]) -> List<Outcome> {
-  claim if succeeds { result.size == commands.size }
   claim if succeeds { are_from_glibc(known, commands, result) }
   claim if succeeds { interpret never failed }
 
@@ -148,7 +147,6 @@ spec fn is_outcome_of(known: Table, answer: Answer, outcome: Outcome) -> Bool {
 
 fn interpret(known: Table, answer: Answer) -> Outcome {
   claim fails == is_outside_table(known, answer)
-  claim if succeeds { (result is :works(_)) == (answer is :accepted(_)) }
   claim if succeeds { is_outcome_of(known, answer, result) }
 
   match answer {

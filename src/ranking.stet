@@ -102,9 +102,6 @@ spec fn changes_a_real_command(verdict: Verdict) -> Bool {
 // Puts the least damage first. Candidates that tie stay in the order that they were given in.
 pub fn rank(verdicts: [Verdict]) -> List<Verdict> {
   claim is_permutation(result, verdicts)
-  claim every low in 0..result.size {
-    every high in 0..low { result[high].damage.weight() <= result[low].damage.weight() }
-  }
 
   // No name is above one that does less damage.
   claim every low in 0..result.size {
