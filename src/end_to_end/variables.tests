@@ -55,7 +55,7 @@ test "other commands with variables are checked" {
     """
 }
 
-// Whether README.md says that the line is refused, if the old table stops at an operand.
+// Whether NOTES.md says that the line is refused, if the old table stops at an operand.
 fn has_variable_before_option(pieces: [Piece]) -> Bool {
   var is_after_variable = false
   for piece in pieces {
@@ -89,7 +89,7 @@ test "a variable before an option is refused, and any other can't hide a break" 
 
   // If the line breaks when its variables hold -v, it has to be counted or refused as it stands.
   write_tables(old_stops: true, new_stops: true)
-  if pieces.has(:dashes_as_value) { return }  // NOTES.md has this exception.
+  if pieces.has(:dashes_as_value) { return }  // This is one of README.md's limits.
   _ = flagcheck_line(pieces.map(piece => if piece.role is :variable { "-v" } else { piece.text }))
   if Stdout.out.contains("1 collected") {
     expect flagcheck_line(pieces.map(piece => piece.text)) == 2
